@@ -1,0 +1,61 @@
+// A feed's folder. This is the only module that writes files.
+//
+//     public/index.json   the current index
+//     public/shards/      the shards
+import io
+import json
+import ./index { Index }
+
+pub type Problem =
+  | not_a_feed(folder: Text)
+  | other_settings(folder: Text)
+  | lost_index(folder: Text)
+  | damaged(file: Text, reason: LogLine)
+
+pub Problem is Shown {
+  fn text(self) -> LogLine {
+    match self {
+      :not_a_feed(folder) => "{folder} has no index. To start a feed there, use init"
+      :other_settings(folder) => "{folder} is already a feed, with other settings"
+      :lost_index(folder) => "{folder} has shards but no index"
+      :damaged(file, reason) => "{file} is damaged: {reason}"
+    }
+  }
+}
+
+fn public_folder(feed: Path) -> Path { "{feed}/public" }
+fn index_file(feed: Path) -> Path { "{feed}/public/index.json" }
+fn shard_folder(feed: Path) -> Path { "{feed}/public/shards" }
+
+// Starts a feed with an empty index. It's safe to repeat, and then changes nothing.
+pub fn create(feed: Path, empty: Index) {
+  // Each level is made by itself, so that it's synced even if a killed run had already made it.
+  io.make_folders(feed)
+  _lock = io.lock("{feed}/")
+  io.make_folders(public_folder(feed))
+  io.make_folders(shard_folder(feed))
+
+  if io.exists(index_file(feed)) {
+    found = read_index(feed)
+    if found.max_shard_bytes != empty.max_shard_bytes or found.grace != empty.grace {
+      fail Problem.other_settings(feed.display())
+    }
+
+    return io.sync(public_folder(feed))
+  }
+
+  // An empty index would tell partners that every product is gone.
+  if not io.list_names(shard_folder(feed)).is_empty() { fail Problem.lost_index(feed.display()) }
+  save_index(feed, empty)
+}
+
+pub fn read_index(feed: Path) -> Index {
+  file = index_file(feed)
+  saved = io.read(file) catch io.Error { reason: :missing, .. } {
+    fail Problem.not_a_feed(feed.display())
+  }
+
+  json.decode_saved<Index>(saved) catch e { fail Problem.damaged(file.display(), "{e}") }
+}
+
+fn save_index(feed: Path, next: Index) { io.save(index_file(feed), json.encode(next) + "\n") }

@@ -1,0 +1,35 @@
+// The index that partners read first. It names each shard, and the range of product ids in it.
+import json { Json }
+import time
+
+pub type SizeLimit = Size where it > 0
+pub type GracePeriod = time.Seconds where it >= 0s, "can't be negative"
+pub type ShardName = Text where is_shard_name(it), "isn't a shard's name"
+
+// Whether this is a SHA-256 in lower-case hex, followed by ".jsonl".
+pub fn is_shard_name(name: Str) -> Bool {
+  digest = name.strip_suffix(".jsonl") else return false
+  digest.size == 64 and digest.bytes.all(byte => byte is '0'..='9' | 'a'..='f')
+}
+
+pub data Entry { name: ShardName, first_id: Text, last_id: Text, products: Size, bytes: Size }
+
+pub type Index {
+  pub readonly generation: Size,
+  pub readonly max_shard_bytes: SizeLimit,
+  pub readonly grace: GracePeriod,
+  pub readonly shards: List<Entry>,
+}
+  claim every shard in @shards { shard.bytes <= @max_shard_bytes }, "a shard is over the size limit"
+  claim every shard in @shards { shard.first_id <= shard.last_id }, "a shard's range is backward"
+  claim every i in 1..@shards.size { @shards[i - 1].last_id < @shards[i].first_id },
+    "the shards overlap or are out of order"
+
+pub Index is Json {
+  is_saved = true
+  grace as "grace_seconds"
+}
+
+pub fn Index.empty(max_shard_bytes: SizeLimit, grace: GracePeriod) -> Index {
+  Index { generation: 0, max_shard_bytes, grace, shards: [] }
+}

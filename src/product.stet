@@ -21,3 +21,10 @@ pub fn Product.from_json(value: json.Node) -> Product {
   tree.sort()
   Product { id, line: tree.json() }
 }
+
+// The products are in order of id, and so none is there twice.
+pub spec fn ids_ascend(products: [Product]) -> Bool {
+  every j in 0..products.size {
+    every i in 0..j { products[i].id < products[j].id }
+  }
+}

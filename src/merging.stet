@@ -1,0 +1,125 @@
+// Applies changes to the products of one shard.
+import ./batch { Change, changes_ascend }
+import ./index { SizeLimit }
+import ./product { Product, ids_ascend }
+
+pub data Refusal { id: Text, reason: Reason }
+pub type Reason = too_large(bytes: Int, limit: SizeLimit)
+
+pub Refusal is Shown {
+  fn text(self) -> LogLine {
+    match @reason {
+      :too_large(bytes, limit) => "refused {@id}: it needs {bytes} bytes, and a shard holds {limit}"
+    }
+  }
+}
+
+// A change that has been accepted. It has the product's new line, or none if it's deleted.
+pub data Update { id: Text, line: Text? }
+
+spec fn updates_ascend(updates: [Update]) -> Bool {
+  every j in 0..updates.size {
+    every i in 0..j { updates[i].id < updates[j].id }
+  }
+}
+
+fn accept(take change: Change, limit: SizeLimit) -> Update {
+  // A product is refused exactly when it wouldn't fit in a shard of its own.
+  claim if (old change).action is :put(line) {
+    if line.size + 1 > limit { fails } else { succeeds and result.line == line }
+  }
+
+  claim if (old change).action is :delete { succeeds and result.line is none }
+  claim if succeeds { result.id == (old change).id }
+  claim if succeeds and result.line is some(line) { line.size < limit }
+
+  Change { id, action } = take change
+  product = match take action {
+    :put(line) => Product { id, line }
+    :delete => return Update { id, line: none }
+  }
+
+  if product.bytes() > limit {
+    fail Refusal { id: product.id, reason: :too_large(product.bytes(), limit) }
+  }
+
+  Update { id: product.id, line: product.line }
+}
+
+// Returns the changes that can be made, and adds the others to `refusals`.
+pub fn screen(
+  take changes: List<Change>,
+  limit: SizeLimit,
+  edit refusals: List<Refusal>,
+) -> List<Update> {
+  proved require changes_ascend(changes)
+  claim updates_ascend(result)
+  claim every update in result {
+    if update.line is some(line) { line.size < limit }
+  }
+
+  // No change is dropped silently.
+  claim result.size + refusals.size == (old changes).size + (old refusals).size
+
+  var updates = List<Update>()
+  for at, change in take changes {
+    invariant every update in updates {
+      every later in (old changes)[at..] { update.id < later.id }
+    }
+
+    update = accept(change, limit) catch refusal {
+      refusals.push(refusal)
+      continue
+    }
+
+    updates.push(update)
+  }
+
+  updates
+}
+
+pub fn merge(products: [Product], take updates: List<Update>) -> List<Product> {
+  proved require ids_ascend(products) and updates_ascend(updates)
+
+  // No product appears twice.
+  claim ids_ascend(result)
+
+  // A product that no update names stays as it was.
+  claim every product in products {
+    result.has(product) or any update in old updates { update.id == product.id }
+  }
+
+  // Every new version is there.
+  claim every update in old updates {
+    update.line is none
+      or any product in result { product.id == update.id and update.line == product.line }
+  }
+
+  // Nothing else is: no deleted product, no stale version, and nothing made up.
+  claim every product in result {
+    (any update in old updates { product.id == update.id and update.line == product.line })
+      or (products.has(product) and every update in old updates { update.id != product.id })
+  }
+
+  var merged = List<Product>(), next: Size = 0
+  for at, update in take updates {
+    spec done = (old updates)[..at]
+
+    invariant next <= products.size and ids_ascend(merged)
+    invariant every product in merged { at > 0 and product.id <= done[at - 1].id }
+    invariant every i in 0..next { at > 0 and products[i].id <= done[at - 1].id }
+    invariant every i in next..products.size { at == 0 or done[at - 1].id < products[i].id }
+
+    while next < products.size and products[next].id < update.id {
+      merged.push(products[next])
+      next += 1
+    }
+
+    if next < products.size and products[next].id == update.id { next += 1 }
+    Update { id, line } = take update
+    if take line is some(text) { merged.push(Product { id, line: text }) }
+  }
+
+  merged.extend(products[next..])
+  merged
+}

@@ -28,3 +28,7 @@ pub spec fn ids_ascend(products: [Product]) -> Bool {
     every i in 0..j { products[i].id < products[j].id }
   }
 }
+
+pub spec fn total_bytes(products: [Product]) -> Int {
+  products.sum(product => product.line.size + 1)
+}

@@ -4,7 +4,9 @@
 //     public/shards/      the shards
 import io
 import json
-import ./index { Index }
+import ./index { Entry, Index }
+import ./product { Product }
+import ./shard { Shard, products_in }
 
 pub type Problem =
   | not_a_feed(folder: Text)
@@ -26,6 +28,7 @@ pub Problem is Shown {
 fn public_folder(feed: Path) -> Path { "{feed}/public" }
 fn index_file(feed: Path) -> Path { "{feed}/public/index.json" }
 fn shard_folder(feed: Path) -> Path { "{feed}/public/shards" }
+fn shard_file(feed: Path, name: Str) -> Path { "{feed}/public/shards/{name}" }
 
 // Starts a feed with an empty index. It's safe to repeat, and then changes nothing.
 pub fn create(feed: Path, empty: Index) {
@@ -59,3 +62,17 @@ pub fn read_index(feed: Path) -> Index {
 }
 
 fn save_index(feed: Path, next: Index) { io.save(index_file(feed), json.encode(next) + "\n") }
+
+pub fn read_shard(feed: Path, entry: Entry) -> List<Product> {
+  file = shard_file(feed, entry.name)
+  contents = io.read(file)
+  products_in(contents, entry) catch damage { fail Problem.damaged(file.display(), damage.message) }
+}
+
+// The file appears whole or not at all. One that's there already is left alone, so that the time
+// and the ETag that a web server gives it stay the same.
+pub fn write_shard(feed: Path, shard: Shard) {
+  file = shard_file(feed, shard.entry.name)
+  if io.exists(file) and io.read(file) == shard.contents { return }
+  io.save(file, shard.contents)
+}

@@ -33,3 +33,17 @@ pub Index is Json {
 pub fn Index.empty(max_shard_bytes: SizeLimit, grace: GracePeriod) -> Index {
   Index { generation: 0, max_shard_bytes, grace, shards: [] }
 }
+
+// The shards are within the limit, and no id is in the range of two of them.
+pub spec fn is_layout(shards: [Entry], limit: Int) -> Bool {
+  (every shard in shards { shard.bytes <= limit and shard.first_id <= shard.last_id })
+    and every i in 1..shards.size { shards[i - 1].last_id < shards[i].first_id }
+}
+
+// The generation only goes up if the shards are different.
+pub fn Index.followed_by(self, take shards: List<Entry>) -> Index {
+  proved require is_layout(shards, @max_shard_bytes)
+
+  generation = if shards == @shards { @generation } else { @generation + 1 }
+  Index { generation, max_shard_bytes: @max_shard_bytes, grace: @grace, shards }
+}

@@ -55,6 +55,10 @@ pub fn screen(
   proved require changes_ascend(changes)
   claim updates_ascend(result)
   claim every update in result {
+    any change in old changes { change.id == update.id }
+  }
+
+  claim every update in result {
     if update.line is some(line) { line.size < limit }
   }
 

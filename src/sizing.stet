@@ -15,11 +15,17 @@ pub fn should_join(left_bytes: Int, right_bytes: Int, limit: SizeLimit) -> Bool 
 
 // Divides the products among shards of about equal size. No products need no shard.
 pub fn split(take products: List<Product>, limit: SizeLimit) -> List<List<Product>> {
+  proved require ids_ascend(products)
   proved require every product in products { product.line.size < limit }
 
   // Each product is in exactly one piece, whole and in order.
   claim result.flat_map(piece => piece) == old products
   claim every piece in result { piece.size > 0 and total_bytes(piece) <= limit }
+  claim every piece in result {
+    ids_ascend(piece) and every product in piece { (old products).has(product) }
+  }
+
+  claim every i in 1..result.size { result[i - 1][result[i - 1].size - 1].id < result[i][0].id }
 
   // A shard is only split when it's over the limit.
   claim if total_bytes(old products) <= limit { result.size <= 1 }

@@ -1,0 +1,200 @@
+// Turns an index and a batch into the next index. It walks the shards in order, reads only those
+// that it has to, and writes each new one as soon as its right-hand neighbor is known.
+import ./batch { Change, changes_ascend }
+import ./disk
+import ./index { Entry, Index, SizeLimit, is_layout }
+import ./merging { Refusal }
+import ./product { Product, ids_ascend, total_bytes }
+import ./shard { Shard, describes }
+import ./sizing
+
+// A shard of the next index.
+type Piece = kept(Entry) | unwritten(List<Product>)
+
+spec fn Piece.fits(self, limit: Int) -> Bool {
+  match self {
+    :kept(entry) => entry.bytes <= limit and entry.first_id <= entry.last_id
+    :unwritten(products) =>
+      products.size > 0 and ids_ascend(products) and total_bytes(products) <= limit
+  }
+}
+
+spec fn Piece.first_id(self) -> [u8] {
+  match self {
+    :kept(entry) => entry.first_id
+    :unwritten(products) => if products.size > 0 { products[0].id } else { "" }
+  }
+}
+
+spec fn Piece.last_id(self) -> [u8] {
+  match self {
+    :kept(entry) => entry.last_id
+    :unwritten(products) => if products.size > 0 { products[products.size - 1].id } else { "" }
+  }
+}
+
+fn Piece.bytes(self) -> Int {
+  match self {
+    :kept(entry) => entry.bytes
+    :unwritten(products) => products.sum(product => product.bytes())
+  }
+}
+
+fn Piece.into_products(take self, feed: Path) -> List<Product> {
+  match take self {
+    :kept(entry) => disk.read_shard(feed, entry)
+    :unwritten(products) => products
+  }
+}
+
+fn Piece.write(self, feed: Path) -> Entry {
+  proved require if self is :unwritten(products) { products.size > 0 and ids_ascend(products) }
+
+  match self {
+    :kept(entry) => entry
+    :unwritten(products) => {
+      shard = Shard.of(products)
+      disk.write_shard(feed, shard)
+      shard.entry
+    }
+  }
+}
+
+// The next index so far. Its last piece is held back, since the one after may be joined to it.
+type Draft { written: List<Entry> = [], last: Piece? = none }
+
+spec fn Draft.is_valid(self, limit: Int) -> Bool {
+  last = @last else return @written.size == 0
+  is_layout(@written, limit)
+    and last.fits(limit)
+    and (@written.size == 0 or @written[@written.size - 1].last_id < last.first_id())
+}
+
+spec fn Draft.ends_before(self, id: [u8]) -> Bool {
+  last = @last else return true
+  last.last_id() < id
+}
+
+fn Draft.add(edit self, feed: Path, limit: SizeLimit, take piece: Piece) {
+  proved require @is_valid(limit) and piece.fits(limit) and @ends_before(piece.first_id())
+  claim if succeeds { @is_valid(limit) }
+  claim if succeeds {
+    @last is some(last) and last.last_id() == (old piece).last_id()
+  }
+
+  last = @last.take() else {
+    @last = piece
+    return
+  }
+
+  if sizing.should_join(last.bytes(), piece.bytes(), limit) {
+    var joined = last.into_products(feed)
+    joined.append(piece.into_products(feed))
+    @last = :unwritten(joined)
+  } else {
+    @written.push(last.write(feed))
+    @last = piece
+  }
+}
+
+// An id that's between two shards belongs to the one on its left, and an id that's before them all
+// belongs to the first.
+spec fn owns(shards: [Entry], at: Int, id: [u8]) -> Bool {
+  (not (0 < at < shards.size) or shards[at].first_id <= id)
+    and (not (0 <= at < shards.size - 1) or id < shards[at + 1].first_id)
+}
+
+// Returns the changes for each shard, or one group if there are no shards.
+fn route(take changes: List<Change>, shards: [Entry]) -> List<List<Change>> {
+  proved require changes_ascend(changes)
+  claim result.size == max(shards.size, 1)
+  claim every group in result { changes_ascend(group) }
+  claim every i, group in result {
+    every change in group { owns(shards, i, change.id) }
+  }
+
+  var groups = List.filled(max(shards.size, 1), List<Change>()), at = 0
+  for done, change in take changes {
+    spec rest = (old changes)[done..]
+
+    invariant every later in rest { at == 0 or shards[at].first_id <= later.id }
+    invariant every group in groups {
+      every routed in group {
+        every later in rest { routed.id < later.id }
+      }
+    }
+
+    while at + 1 < shards.size and shards[at + 1].first_id <= change.id { at += 1 }
+    groups[at].push(change)
+  }
+
+  groups
+}
+
+// Returns what takes the place of one shard, or of the whole feed if that has none.
+fn revise(
+  feed: Path,
+  current: Index,
+  at: Size,
+  take changes: List<Change>,
+  edit refusals: List<Refusal>,
+) -> List<Piece> {
+  proved require changes_ascend(changes)
+  proved require every change in changes { owns(current.shards, at, change.id) }
+  claim if succeeds {
+    every piece in result { piece.fits(current.max_shard_bytes) }
+  }
+
+  claim if succeeds {
+    every piece in result {
+      owns(current.shards, at, piece.first_id()) and owns(current.shards, at, piece.last_id())
+    }
+  }
+
+  claim if succeeds {
+    every i in 1..result.size { result[i - 1].last_id() < result[i].first_id() }
+  }
+
+  shard = current.shards.get(at)
+  limit = current.max_shard_bytes
+  if shard is some(entry) and changes.is_empty() { return [:kept(entry)] }
+
+  products: List<Product> = if shard is some(entry) { disk.read_shard(feed, entry) } else { [] }
+  merged = merging.merge(products, merging.screen(changes, limit, edit refusals))
+  if shard is some(entry) and merged == products { return [:kept(entry)] }
+
+  prove every product in products { owns(current.shards, at, product.id) }
+  prove every product in merged { owns(current.shards, at, product.id) }
+  var pieces = List<Piece>()
+  for part in sizing.split(merged, limit) {
+    prove owns(current.shards, at, part[0].id) and owns(current.shards, at, part[part.size - 1].id)
+    pieces.push(:unwritten(part))
+  }
+
+  pieces
+}
+
+// Writes the shards that the changes call for, and returns an index of them, not yet published.
+pub fn rewrite(
+  feed: Path,
+  current: Index,
+  take changes: List<Change>,
+  edit refusals: List<Refusal>,
+) -> Index {
+  proved require changes_ascend(changes)
+
+  limit = current.max_shard_bytes
+  var draft = Draft {}
+  groups = route(changes, current.shards)
+  for at, group in take groups {
+    invariant draft.is_valid(limit)
+    invariant at > 0 or draft.last is none
+    invariant at >= current.shards.size or draft.ends_before(current.shards[at].first_id)
+
+    pieces = revise(feed, current, at, group, edit refusals)
+    for piece in take pieces { draft.add(feed, limit, piece) }
+  }
+
+  if draft.last is some(last) { draft.written.push(last.write(feed)) }
+  current.followed_by(draft.written)
+}

@@ -30,11 +30,18 @@ fn index_file(feed: Path) -> Path { "{feed}/public/index.json" }
 fn shard_folder(feed: Path) -> Path { "{feed}/public/shards" }
 fn shard_file(feed: Path, name: Str) -> Path { "{feed}/public/shards/{name}" }
 
+// Waits for other writers. It's an flock, so the kernel releases it however the run ends.
+pub fn lock(feed: Path) -> io.Lock {
+  io.lock("{feed}/") catch io.Error { reason: :missing, .. } {
+    fail Problem.not_a_feed(feed.display())
+  }
+}
+
 // Starts a feed with an empty index. It's safe to repeat, and then changes nothing.
 pub fn create(feed: Path, empty: Index) {
   // Each level is made by itself, so that it's synced even if a killed run had already made it.
   io.make_folders(feed)
-  _lock = io.lock("{feed}/")
+  _lock = lock(feed)
   io.make_folders(public_folder(feed))
   io.make_folders(shard_folder(feed))
 
@@ -75,4 +82,10 @@ pub fn write_shard(feed: Path, shard: Shard) {
   file = shard_file(feed, shard.entry.name)
   if io.exists(file) and io.read(file) == shard.contents { return }
   io.save(file, shard.contents)
+}
+
+// Switches partners to the next index, by one rename.
+pub fn publish(feed: Path, next: Index) {
+  io.sync(shard_folder(feed))  // A shard that was found there may be from a run that was killed.
+  save_index(feed, next)
 }

@@ -47,3 +47,15 @@ pub fn Index.followed_by(self, take shards: List<Entry>) -> Index {
   generation = if shards == @shards { @generation } else { @generation + 1 }
   Index { generation, max_shard_bytes: @max_shard_bytes, grace: @grace, shards }
 }
+
+pub spec fn Index.lists(self, name: [u8]) -> Bool {
+  any shard in @shards { shard.name == name }
+}
+
+pub fn Index.names(self) -> Set<Text> {
+  claim every name: Text { result.has(name) == @lists(name) }
+
+  var names = Set<Text>()
+  for shard in @shards { names.add(shard.name) }
+  names
+}

@@ -1,15 +1,21 @@
 // The command line: it runs one command, prints what happened and chooses the exit code.
 import cli
 import io
+import json
 import settings
+import ./batch { Batch, Change, changes_ascend }
 import ./disk
 import ./index { Index, SizeLimit }
+import ./merging { Refusal }
+import ./rewriting
 
 // Publishes a product catalog as size-limited shards, and rewrites only those that change.
 data Options { command: Command }
 
 type Command =
   | init(feed: cli.File, Policy)  // start an empty feed in the folder FEED
+  | apply(feed: cli.File, changes: cli.FileOrDash)  // publish a batch of changes, from a file or -
+  | cat(feed: cli.File)  // print every product, as a partner would read them
 
 data Policy {
   max_shard_size: Text = "10MB",  // the most that a shard may hold, such as 50000, 10MB or 4MiB
@@ -21,7 +27,15 @@ type Period = Duration where it >= 0s, "can't be negative"
 Options is cli.Cli { command as "COMMAND" }
 Policy is cli.Cli { max_shard_size as "--max-shard-size SIZE" }
 
+const exit_refused: u8 = 1
+const exit_bad_input: u8 = 2
 const exit_failed: u8 = 3
+
+data BadLine { number: Int, problem: json.Error }
+
+BadLine is Shown {
+  fn text(self) -> LogLine { "line {@number}: {@problem}" }
+}
 
 fn init(feed: Path, policy: Policy) -> u8 {
   bytes = settings.SizeBase.decimal.parse_size(policy.max_shard_size)
@@ -33,9 +47,65 @@ fn init(feed: Path, policy: Policy) -> u8 {
   cli.report(cli.invalid("shardfeed", "--max-shard-size has to be a size above 0, such as 10MB"))
 }
 
+fn read_batch(file: Path?) -> List<Change> {
+  claim if succeeds { changes_ascend(result) }
+
+  var batch = Batch.new(), number = 0
+  io.reader_or_stdin(file).each_line(line => {
+    number += 1
+    batch.add_line(line) catch problem { fail BadLine { number, problem } }
+  })
+
+  batch.into_changes()
+}
+
+fn summary(was: Index, now: Index) -> Text {
+  earlier = was.names()
+  kept = now.shards.count(shard => earlier.has(shard.name))
+  products = now.shards.sum(shard => shard.products).with_noun("product", "products")
+  shards = now.shards.size.with_noun("shard", "shards")
+  turnover = "{kept} kept, {now.shards.size - kept} new, {was.shards.size - kept} retired"
+  "generation {now.generation}: {products} in {shards} ({turnover})"
+}
+
+// Returns the index that it found, and the one that it left.
+fn update(feed: Path, take changes: List<Change>, edit refusals: List<Refusal>) -> (Index, Index) {
+  proved require changes_ascend(changes)
+
+  _lock = disk.lock(feed)
+  current = disk.read_index(feed)
+  next = rewriting.rewrite(feed, current, changes, edit refusals)
+  if next != current { disk.publish(feed, next) }
+  (current, next)
+}
+
+// It reads and prints without the lock, so that a slow pipe doesn't hold up other runs.
+fn apply(feed: Path, file: Path?) -> u8 {
+  changes = read_batch(file) catch e { return io.report(exit_bad_input, "shardfeed: {e}") }
+  var refusals = List<Refusal>()
+  (was, now) = update(feed, changes, edit refusals)
+
+  for refusal in refusals { Log.line("shardfeed: {refusal}") }
+  Console.print(summary(was, now))
+  if refusals.is_empty() { 0 } else { exit_refused }
+}
+
+// Like a partner, it takes no lock, and relies on the grace period.
+fn cat(feed: Path) -> u8 {
+  claim never uses files except [files.read]
+
+  for entry in disk.read_index(feed).shards {
+    for product in disk.read_shard(feed, entry) { Console.print(product.line) }
+  }
+
+  0
+}
+
 fn run(command: Command) -> u8 {
   match command {
     :init(feed, policy) => init(feed.path(), policy)
+    :apply(feed, changes) => apply(feed.path(), changes.path())
+    :cat(feed) => cat(feed.path())
   }
 }
 

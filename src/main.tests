@@ -1,7 +1,18 @@
 // These tests run the real main on a simulated machine.
 import server/scenarios { CommandResult, check_all_or_nothing, read_file, run_command, write_file }
+import ./partner { Catalog, delete, fetch_catalog, fetch_index, product_line, put }
 
 fn with_tool(scene: fn()) { scenarios.run(main, autostart: false, scene) }
+
+// Starts with an empty feed, whose shards hold 200 bytes and have a minute's grace.
+fn with_feed(scene: fn()) {
+  with_tool(() => {
+    expect run_command("init feed --max-shard-size 200 --grace 1m") == CommandResult {}
+    scene()
+  })
+}
+
+fn send(lines: [Text]) -> CommandResult { run_command("apply feed -", input: lines.join("\n")) }
 
 test "init publishes an empty index, and never replaces one" with scenarios {
   with_tool(() => {
@@ -37,4 +48,96 @@ test "init doesn't empty a feed that has lost its index" with scenarios {
 
 test "an interrupted init can be run again" with scenarios {
   with_tool(() => check_all_or_nothing("init feed"))
+}
+
+test "apply says what it kept, and cat prints the catalog" with scenarios {
+  with_feed(() => {
+    expect send([put("b", 150), put("a", 150)]) == CommandResult {
+      stdout: "generation 1: 2 products in 2 shards (0 kept, 2 new, 0 retired)\n",
+    }
+
+    expect send([put("b", 160)]).stdout
+      == "generation 2: 2 products in 2 shards (1 kept, 1 new, 1 retired)\n"
+    expect send([put("b", 160)]).stdout
+      == "generation 2: 2 products in 2 shards (2 kept, 0 new, 0 retired)\n"
+    expect run_command("cat feed")
+      == CommandResult { stdout: "{product_line("a", 150)}\n{product_line("b", 160)}\n" }
+  })
+}
+
+test "a product that's too large stays as it was, and the rest are published" with scenarios {
+  with_feed(() => {
+    expect send([put("a", 200)]).exit_code == 0
+    outcome = send([put("a", 201), put("b", 60)])
+    expect outcome.exit_code == 1
+    expect outcome.stderr == "shardfeed: refused a: it needs 201 bytes, and a shard holds 200\n"
+    expect fetch_catalog(fetch_index()).values() == [product_line("a", 200), product_line("b", 60)]
+  })
+}
+
+test "a batch with a bad line publishes nothing" with scenarios {
+  with_feed(() => {
+    expect send([put("a", 60), `{"op":"delete"}`])
+      == CommandResult { exit_code: 2, stderr: "shardfeed: line 2: \"id\": is needed\n" }
+    expect run_command("apply feed missing.jsonl").exit_code == 2
+    expect fetch_index().shards.is_empty()
+  })
+}
+
+test "a folder that isn't a feed is refused" with scenarios {
+  with_tool(() => {
+    write_file("photos/cat.jpg", "")
+    folder: Str = each("photos", "nowhere")
+    stderr = "shardfeed: \"{folder}\" has no index. To start a feed there, use init\n"
+    for command in ["apply {folder} -", "cat {folder}"] {
+      expect run_command(command) == CommandResult { exit_code: 3, stderr }
+    }
+  })
+}
+
+// There are few ids, so that changes often meet.
+type SomeId = Int where 0 <= it < 12
+type SomeSize = Int where 40 <= it <= 210
+type Step = put(SomeId, SomeSize) | put_small(SomeId) | delete(SomeId)
+
+// Makes the change to a plain map, and returns its line for the batch.
+fn Step.apply_to(self, edit model: Catalog) -> Text {
+  (id, bytes) = match self {
+    :put(number, size) => ("{number}", Int(size))
+    :put_small(number) => ("{number}", 40)
+    :delete(number) => {
+      _ = model.swap_remove("{number}")
+      return delete("{number}")
+    }
+  }
+
+  model[id] = product_line(id, bytes)
+  put(id, bytes)
+}
+
+test "after each batch, a partner reads what a plain map holds" (batches: [List<Step>; 4])
+    with scenarios {
+  with_feed(() => {
+    var model: Catalog = Map()
+    for steps in batches {
+      var wanted = copy model, lines = List<Text>(), allowed: Catalog = Map()
+      for step in steps { lines.push(step.apply_to(edit wanted)) }
+      for id, line in wanted {
+        if line.size < 200 {
+          allowed[id] = line
+        } else if model.get(id) is some(was) {
+          allowed[id] = was
+        }
+      }
+
+      model = allowed
+      expect send(lines).exit_code == if model == wanted { 0 } else { 1 }
+
+      published = fetch_index()
+      expect fetch_catalog(published) == model
+      for at in 1..published.shards.size {
+        expect published.shards[at - 1].bytes + published.shards[at].bytes > 150
+      }
+    }
+  })
 }

@@ -2,9 +2,13 @@
 //
 //     public/index.json   the current index
 //     public/shards/      the shards
+//     retired.json        the ledger of grace periods, which partners don't need
+import file_changes
 import io
 import json
-import ./index { Entry, Index }
+import unix { Process }
+import ./grace { Clocks, Ledger }
+import ./index { Entry, Index, is_shard_name }
 import ./product { Product }
 import ./shard { Shard, products_in }
 
@@ -25,6 +29,7 @@ pub Problem is Shown {
   }
 }
 
+fn ledger_file(feed: Path) -> Path { "{feed}/retired.json" }
 fn public_folder(feed: Path) -> Path { "{feed}/public" }
 fn index_file(feed: Path) -> Path { "{feed}/public/index.json" }
 fn shard_folder(feed: Path) -> Path { "{feed}/public/shards" }
@@ -84,8 +89,77 @@ pub fn write_shard(feed: Path, shard: Shard) {
   io.save(file, shard.contents)
 }
 
-// Switches partners to the next index, by one rename.
-pub fn publish(feed: Path, next: Index) {
+fn read_ledger(feed: Path) -> Ledger? {
+  file = ledger_file(feed)
+  saved = io.read(file) catch io.Error { reason: :missing, .. } { return none }
+  json.decode_saved<Ledger>(saved) catch e { fail Problem.damaged(file.display(), "{e}") }
+}
+
+fn save_ledger(feed: Path, ledger: Ledger) {
+  io.save(ledger_file(feed), json.encode(ledger) + "\n")
+}
+
+// Switches partners to the next index, by one rename. The caller has to hold the lock, and call
+// `recover` afterward to start the grace period.
+pub fn publish(feed: Path, state: Recovered, next: Index) {
+  // The ledger is saved first, or a crash would make retired shards look as if never published.
+  claim before save_index(_, _) {
+    last save_ledger(_, saved) returned _ and every shard in state.index.shards {
+      next.lists(shard.name) or saved.switching.has(shard.name)
+    }
+  }
+
   io.sync(shard_folder(feed))  // A shard that was found there may be from a run that was killed.
+  save_ledger(feed, state.ledger.before_switch(state.index, next))
   save_index(feed, next)
+}
+
+fn read_clocks() -> Clocks {
+  Clocks { date: Clock.now(), uptime: Process.read_clock(:since_boot) / 1000 * 1us }
+}
+
+fn remove_shard(feed: Path, name: Str) { io.remove(shard_file(feed, name), durable: false) }
+
+// A feed as recovery left it.
+pub type Recovered {
+  pub readonly index: Index,
+  pub readonly ledger: Ledger,
+  pub readonly removed: Size,
+}
+
+// Starts the grace period of the last switch, and removes the shards whose grace is over, those
+// that were never published, and half-written files. The caller has to hold the lock.
+pub fn recover(feed: Path) -> Recovered {
+  // It never removes a shard that the index names, or one that has any grace left.
+  claim before remove_shard(_, name) {
+    last read_index returned current and not current.lists(name)
+  }
+
+  claim before remove_shard(_, name) {
+    last Ledger.settled returned ledger and not ledger.holds(name)
+  }
+
+  // Until the index is synced, a power cut could bring back the one before it.
+  claim before read_clocks() { io.sync returned _ }
+
+  current = read_index(feed)
+  io.sync(public_folder(feed))
+  now = read_clocks()
+
+  // With no ledger, any shard may have been retired just now.
+  names = io.list_names(shard_folder(feed)).filter(name => is_shard_name(name))
+  saved = read_ledger(feed)
+  ledger = (saved else Ledger { switching: Set.of(names), as_of: now }).settled(current, now)
+
+  // Files are removed before the ledger is saved, so that this can make room on a full disk.
+  live = current.names()
+  unneeded = names.filter(name => not live.has(name) and not ledger.holds(name))
+  for name in unneeded { remove_shard(feed, name) }
+  for folder in [feed, public_folder(feed), shard_folder(feed)] {
+    _ = file_changes.remove_temps(folder)
+    io.sync(folder)
+  }
+
+  save_ledger(feed, ledger)
+  Recovered { index: current, ledger, removed: unneeded.size }
 }

@@ -15,6 +15,7 @@ data Options { command: Command }
 type Command =
   | init(feed: cli.File, Policy)  // start an empty feed in the folder FEED
   | apply(feed: cli.File, changes: cli.FileOrDash)  // publish a batch of changes, from a file or -
+  | recover(feed: cli.File)  // remove the shards that no partner can need
   | cat(feed: cli.File)  // print every product, as a partner would read them
 
 data Policy {
@@ -68,26 +69,48 @@ fn summary(was: Index, now: Index) -> Text {
   "generation {now.generation}: {products} in {shards} ({turnover})"
 }
 
-// Returns the index that it found, and the one that it left.
-fn update(feed: Path, take changes: List<Change>, edit refusals: List<Refusal>) -> (Index, Index) {
+// What became of a batch that was published.
+data Outcome { summary: Text, refusals: List<Refusal>, cleanup_problem: LogLine? = none }
+
+fn update(feed: Path, take changes: List<Change>) -> Outcome {
   proved require changes_ascend(changes)
 
   _lock = disk.lock(feed)
-  current = disk.read_index(feed)
-  next = rewriting.rewrite(feed, current, changes, edit refusals)
-  if next != current { disk.publish(feed, next) }
-  (current, next)
+  state = disk.recover(feed)
+  var refusals = List<Refusal>()
+  next = rewriting.rewrite(feed, state.index, changes, edit refusals)
+
+  var outcome = Outcome { summary: summary(state.index, next), refusals }
+  if next != state.index {
+    disk.publish(feed, state, next)
+    _ = disk.recover(feed) catch e { outcome.cleanup_problem = "{e}" }
+  }
+
+  outcome
 }
 
 // It reads and prints without the lock, so that a slow pipe doesn't hold up other runs.
 fn apply(feed: Path, file: Path?) -> u8 {
   changes = read_batch(file) catch e { return io.report(exit_bad_input, "shardfeed: {e}") }
-  var refusals = List<Refusal>()
-  (was, now) = update(feed, changes, edit refusals)
+  outcome = update(feed, changes)
 
-  for refusal in refusals { Log.line("shardfeed: {refusal}") }
-  Console.print(summary(was, now))
-  if refusals.is_empty() { 0 } else { exit_refused }
+  for refusal in outcome.refusals { Log.line("shardfeed: {refusal}") }
+  Console.print(outcome.summary)
+  if outcome.cleanup_problem is some(problem) {
+    return io.report(exit_failed, "shardfeed: published, but couldn't clean up: {problem}")
+  }
+
+  if outcome.refusals.is_empty() { 0 } else { exit_refused }
+}
+
+fn recover(feed: Path) -> u8 {
+  lock = disk.lock(feed)
+  state = disk.recover(feed)
+  _ = take lock
+
+  removed = state.removed.with_noun("shard", "shards")
+  Console.print("{removed} removed, {state.ledger.grace_left.size} still in grace")
+  0
 }
 
 // Like a partner, it takes no lock, and relies on the grace period.
@@ -105,6 +128,7 @@ fn run(command: Command) -> u8 {
   match command {
     :init(feed, policy) => init(feed.path(), policy)
     :apply(feed, changes) => apply(feed.path(), changes.path())
+    :recover(feed) => recover(feed.path())
     :cat(feed) => cat(feed.path())
   }
 }

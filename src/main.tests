@@ -1,6 +1,9 @@
 // These tests run the real main on a simulated machine.
-import server/scenarios { CommandResult, check_all_or_nothing, read_file, run_command, write_file }
-import ./partner { Catalog, delete, fetch_catalog, fetch_index, product_line, put }
+import server/scenarios {
+  CommandResult, check_all_or_nothing, move_clock, read_file, remove_file, run_command, wait,
+  write_file,
+}
+import ./partner { Catalog, delete, fetch_catalog, fetch_index, files_in, product_line, put }
 
 fn with_tool(scene: fn()) { scenarios.run(main, autostart: false, scene) }
 
@@ -89,7 +92,7 @@ test "a folder that isn't a feed is refused" with scenarios {
     write_file("photos/cat.jpg", "")
     folder: Str = each("photos", "nowhere")
     stderr = "shardfeed: \"{folder}\" has no index. To start a feed there, use init\n"
-    for command in ["apply {folder} -", "cat {folder}"] {
+    for command in ["apply {folder} -", "cat {folder}", "recover {folder}"] {
       expect run_command(command) == CommandResult { exit_code: 3, stderr }
     }
   })
@@ -139,5 +142,68 @@ test "after each batch, a partner reads what a plain map holds" (batches: [List<
         expect published.shards[at - 1].bytes + published.shards[at].bytes > 150
       }
     }
+  })
+}
+
+// Publishes a product, and much later replaces it. Returns the index that was just retired.
+fn retire_an_index() -> partner.Published {
+  _ = send([put("a", 50)])
+  retired = fetch_index()
+  wait(5m)
+  _ = send([put("a", 60)])
+  retired
+}
+
+test "a retired shard stays for the grace period, and then goes" with scenarios {
+  with_feed(() => {
+    retired = retire_an_index()
+    wait(59s)
+    expect run_command("recover feed")
+      == CommandResult { stdout: "0 shards removed, 1 still in grace\n" }
+    expect fetch_catalog(retired).values() == [product_line("a", 50)]
+
+    wait(2s)
+    expect run_command(each("recover feed", "apply feed -")).exit_code == 0
+    expect files_in("feed/public/shards") == fetch_index().names()
+  })
+}
+
+test "setting the date neither cuts a grace period short nor makes it endless" with scenarios {
+  with_feed(() => {
+    _ = retire_an_index()
+    move_clock(each(9000h, -9000h))
+    expect run_command("recover feed").stdout == "0 shards removed, 1 still in grace\n"
+    wait(61s)
+    expect run_command("recover feed").stdout == "1 shard removed, 0 still in grace\n"
+  })
+}
+
+test "recovery removes an unpublished shard at once, and leaves other people's files"
+    with scenarios {
+  with_feed(() => {
+    _ = send([put("a", 50)])
+    write_file("feed/public/shards/{"0".repeat(64)}.jsonl", "")
+    write_file("feed/public/shards/robots.txt", "")
+    expect run_command("recover feed").stdout == "1 shard removed, 0 still in grace\n"
+    expect files_in("feed/public/shards") == fetch_index().names() + ["robots.txt"]
+  })
+}
+
+test "if the ledger is lost, grace starts again" with scenarios {
+  with_feed(() => {
+    _ = retire_an_index()
+    wait(5m)
+    remove_file("feed/retired.json")
+    expect run_command("recover feed").stdout == "0 shards removed, 1 still in grace\n"
+  })
+}
+
+test "nothing is removed if the index or the ledger is damaged" with scenarios {
+  with_feed(() => {
+    _ = retire_an_index()
+    write_file(each("feed/retired.json", "feed/public/index.json"), each("", `{}`))
+    outcome = run_command("recover feed")
+    expect outcome.exit_code == 3 and outcome.stderr.contains("is damaged")
+    expect files_in("feed/public/shards").size == 2
   })
 }

@@ -1,8 +1,9 @@
 // Helpers that play the store and a partner in scenario tests. They use none of the program's code.
 import codec
+import io
 import json { Json }
 import sha256
-import server/scenarios { read_file }
+import server/scenarios { main_host, read_file }
 
 // Each product's line, by its id.
 pub type Catalog = Map<Text, Text>
@@ -47,4 +48,10 @@ pub fn fetch_catalog(index: Published) -> Catalog {
 
   expect catalog.keys().is_sorted()
   catalog
+}
+
+pub fn Published.names(self) -> List<Text> { @shards.map(shard => copy shard.name).sorted() }
+
+pub fn files_in(folder: Path) -> List<Text> {
+  main_host().run_function(() => io.list_names(folder))
 }

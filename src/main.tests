@@ -1,16 +1,18 @@
 // These tests run the real main on a simulated machine.
+import sim
+import tasks
 import server/scenarios {
-  CommandResult, check_all_or_nothing, move_clock, read_file, remove_file, run_command, wait,
-  write_file,
+  CommandResult, check_all_or_nothing, check_concurrent, main_host, move_clock, read_file,
+  remove_file, run_command, wait, write_file,
 }
 import ./partner { Catalog, delete, fetch_catalog, fetch_index, files_in, product_line, put }
 
 fn with_tool(scene: fn()) { scenarios.run(main, autostart: false, scene) }
 
-// Starts with an empty feed, whose shards hold 200 bytes and have a minute's grace.
-fn with_feed(scene: fn()) {
+// Starts with an empty feed, whose shards hold 200 bytes.
+fn with_feed(grace: Duration = 1m, scene: fn()) {
   with_tool(() => {
-    expect run_command("init feed --max-shard-size 200 --grace 1m") == CommandResult {}
+    expect run_command("init feed --max-shard-size 200 --grace {grace}") == CommandResult {}
     scene()
   })
 }
@@ -205,5 +207,123 @@ test "nothing is removed if the index or the ledger is damaged" with scenarios {
     outcome = run_command("recover feed")
     expect outcome.exit_code == 3 and outcome.stderr.contains("is damaged")
     expect files_in("feed/public/shards").size == 2
+  })
+}
+
+// Publishes four shards, and saves a batch that keeps one, splits one and joins the other two.
+fn prepare_batch() {
+  _ = send([put("a", 190), put("c", 190), put("e", 190), put("g", 190)])
+  write_file("batch", [put("d", 190), put("e", 50), put("g", 50)].join("\n"))
+}
+
+// Once every grace period is over, the feed has only what its index needs.
+fn expect_no_leftovers(grace: Duration) {
+  expect run_command("recover feed").exit_code == 0
+  wait(grace + 1s)
+  expect run_command("recover feed").exit_code == 0
+  expect files_in("feed/public/shards") == fetch_index().names()
+  expect files_in("feed/public") == ["index.json", "shards"]
+  expect files_in("feed") == ["public", "retired.json"]
+}
+
+test "whatever fails, a batch is published whole or not at all" with scenarios {
+  set_time_limit(120s)
+  with_feed(() => {
+    prepare_batch()
+    check_all_or_nothing("apply feed batch", reads: ["cat feed"], ignored_files: [
+      "feed/retired.json",
+    ])
+  })
+}
+
+test "whatever fails, recovery keeps what partners need and nothing else" with scenarios {
+  // The grace period has to outlast the simulation's delays and restarts.
+  with_feed(grace: 1h, () => {
+    prepare_batch()
+    earlier = fetch_index()
+
+    simulate(() => { _ = run_command("apply feed batch") })
+    expect run_command("recover feed").exit_code == 0
+    expect fetch_catalog(earlier).size == 4
+    expect fetch_catalog(fetch_index()).size == if fetch_index() == earlier { 4 } else { 5 }
+    expect_no_leftovers(1h)
+  })
+}
+
+type Interruption = resumes | killed | power_cut
+
+const most_operations = 160
+
+test "an index that's read at any point of a stalled run gets its whole grace period"
+    with scenarios {
+  set_time_limit(120s)
+  with_feed(() => {
+    prepare_batch()
+    (operation, interruption) = (each(1..=most_operations), each(Interruption.all))
+    (_, seen) = sim.pause_at_file_operation(
+      operation,
+      3m,
+      () => run_command("apply feed batch"),
+      _ => {
+        wait(2m)
+        published = fetch_index()
+        _ = fetch_catalog(published)
+        match interruption {
+          :resumes => {}
+          :killed => main_host().kill()
+          :power_cut => main_host().power_loss()
+        }
+
+        published
+      },
+    )
+
+    main_host().start()
+    if operation == most_operations { expect seen is none }  // So no operation was left out.
+    for delay in [0s, 58s] {
+      wait(delay)
+      expect run_command("recover feed").exit_code == 0
+      if seen is some(published) { _ = fetch_catalog(published) }
+    }
+
+    expect_no_leftovers(1m)
+  })
+}
+
+test "recovery makes room on a full disk" with scenarios {
+  with_feed(() => {
+    _ = retire_an_index()
+    wait(61s)
+    main_host().edit_disk(machine => { machine.free_bytes = 0 })
+    _ = run_command("recover feed")
+    expect files_in("feed/public/shards") == fetch_index().names()
+  })
+}
+
+test "two commands at once act as if one ran after the other" with scenarios {
+  set_time_limit(120s)
+  with_feed(() => {
+    prepare_batch()
+    write_file("other", [put("e", 70), delete("a")].join("\n"))
+    check_concurrent(
+      "apply feed batch",
+      each("apply feed other", "recover feed", "cat feed"),
+      reads: ["cat feed"],
+    )
+  })
+}
+
+test "a reader that's overtaken by a batch still reads one index" with scenarios {
+  with_feed(() => {
+    prepare_batch()
+    check_concurrent("cat feed", "apply feed batch", reads: ["cat feed"])
+  })
+}
+
+test "four batches at once lose nothing" with scenarios {
+  with_feed(() => {
+    outcomes = simulate(only: [], () => tasks.map_index(4, number => send([put("{number}", 60)])))
+    expect outcomes.all(outcome => outcome.exit_code == 0)
+    expect fetch_catalog(fetch_index()).keys() == ["0", "1", "2", "3"]
   })
 }

@@ -1,8 +1,13 @@
 // Reads a batch of changes, a line of JSON for each, and condenses it to one change for a product.
 import json
-import ./product { Product }
+import ./product { Product, VariantChange, sorted_json }
 
-pub type Action = put(line: Text) | delete
+pub type Action =
+  | put(line: Text)
+  | delete
+  // Changes the variants of the line that this batch has put, or else of the published one.
+  | amend(line: Text?, variants: List<VariantChange>)
+
 pub data Change { id: Text, action: Action }
 pub type Batch { actions: Map<Text, Action> }
 
@@ -36,7 +41,27 @@ pub fn Batch.add_line(edit self, line: [u8]) {
       change.deny_unknown_names(["op", "id"])
       @actions[change.at("id").text(1)] = :delete
     }
-    else => fail change.at("op").error("must be put or delete")
+    "put_variant" => {
+      change.deny_unknown_names(["op", "id", "variant"])
+      variant = change.at("variant")
+      sku = variant.at("sku").text(1)
+      @amend(change.at("id").text(1), VariantChange { sku, variant: sorted_json(variant) })
+    }
+    "delete_variant" => {
+      change.deny_unknown_names(["op", "id", "sku"])
+      sku = change.at("sku").text(1)
+      @amend(change.at("id").text(1), VariantChange { sku, variant: none })
+    }
+    else => fail change.at("op").error("must be put, delete, put_variant or delete_variant")
+  }
+}
+
+fn Batch.amend(edit self, id: Str, take change: VariantChange) {
+  edit action = @actions.get_or_insert(id, :amend(none, []))
+  match edit action {
+    :amend(_, variants) => variants.push(change)
+    :put(line) => action = :amend(line, [change])
+    :delete => {}  // A late change to a variant mustn't keep a deleted product on sale.
   }
 }
 

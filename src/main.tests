@@ -327,3 +327,70 @@ test "four batches at once lose nothing" with scenarios {
     expect fetch_catalog(fetch_index()).keys() == ["0", "1", "2", "3"]
   })
 }
+
+const put_shirt: Text = `{"op":"put","product":{"id":"shirt","variants":[{"sku":"S"},{"sku":"M"}]}}`
+
+fn put_variant(sku: Str, stock: Int) -> Text {
+  variant = json.object().put("stock", stock).put("sku", sku).finish()
+  `{"op":"put_variant","id":"shirt","variant":` + variant + `}`
+}
+
+fn delete_variant(sku: Str) -> Text { `{"op":"delete_variant","id":"shirt","sku":"` + sku + `"}` }
+
+test "variants change inside their product, and repeating a batch is harmless" with scenarios {
+  with_feed(() => {
+    lines: List<Text> = [
+      put_shirt,
+      delete_variant("S"),
+      put_variant("S", 1),
+      put_variant("L", 2),
+      delete_variant("M"),
+      delete_variant("XL"),
+    ]
+    first_batch = each(0, 1)
+    _ = send(lines[..first_batch])
+    for _ in 0..2 {
+      expect send(lines[first_batch..]).exit_code == 0
+      expect fetch_catalog(fetch_index()).values()
+        == [`{"id":"shirt","variants":[{"sku":"S","stock":1},{"sku":"L","stock":2}]}`]
+    }
+  })
+}
+
+test "a product that gains variants moves whole, until it's too large for any shard"
+    with scenarios {
+  with_feed(() => {
+    _ = send([put("a", 70), put_shirt, put("z", 70)])
+    for number in 0..6 { expect send([put_variant("{number}", 1)]).exit_code == 0 }
+    published = fetch_index()
+    expect published.shards.size == 3 and fetch_catalog(published)["shirt"].count("sku") == 8
+
+    expect send([put_variant("6", 1)]).stderr
+      == "shardfeed: refused shirt: it needs 206 bytes, and a shard holds 200\n"
+    expect fetch_index() == published
+  })
+}
+
+test "a variant never makes a product, or brings one back" with scenarios {
+  with_feed(() => {
+    _ = send([put_shirt, put("z", 70)])
+    expect send([delete("shirt"), put_variant("S", 1)]).exit_code == 0
+    expect send([delete_variant("S")]).exit_code == 0
+    expect send([put_variant("S", 1)]).stderr
+      == "shardfeed: refused shirt: there's no such product to put a variant in\n"
+    expect fetch_catalog(fetch_index()).keys() == ["z"]
+  })
+}
+
+test "the deepest variant that's accepted can be read and changed again" with scenarios {
+  with_tool(() => {
+    _ = run_command("init feed")
+    _ = send([put_shirt])
+    for (levels, exit_code) in [(98, 2), (97, 0)] {
+      nested = "[".repeat(levels) + "]".repeat(levels)
+      expect send([put_variant("S", 1).replace("1", nested)]).exit_code == exit_code
+    }
+
+    expect send([put_variant("M", 1)]).exit_code == 0
+  })
+}

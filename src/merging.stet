@@ -1,15 +1,17 @@
 // Applies changes to the products of one shard.
 import ./batch { Change, changes_ascend }
 import ./index { SizeLimit }
-import ./product { Product, ids_ascend }
+import ./product { Product, ids_ascend, with_variants }
 
 pub data Refusal { id: Text, reason: Reason }
-pub type Reason = too_large(bytes: Int, limit: SizeLimit)
+pub type Reason = too_large(bytes: Int, limit: SizeLimit) | no_such_product | unreadable
 
 pub Refusal is Shown {
   fn text(self) -> LogLine {
     match @reason {
       :too_large(bytes, limit) => "refused {@id}: it needs {bytes} bytes, and a shard holds {limit}"
+      :no_such_product => "refused {@id}: there's no such product to put a variant in"
+      :unreadable => "refused {@id}: its published variants can't be read"
     }
   }
 }
@@ -23,8 +25,13 @@ spec fn updates_ascend(updates: [Update]) -> Bool {
   }
 }
 
-fn accept(take change: Change, limit: SizeLimit) -> Update {
-  // A product is refused exactly when it wouldn't fit in a shard of its own.
+fn published_line(products: [Product], id: Str) -> Text? {
+  found = try products.get(products.partition_point(product => product.id < id))
+  if found.id == id { found.line } else { none }
+}
+
+fn accept(products: [Product], take change: Change, limit: SizeLimit) -> Update {
+  // A product that's put is refused exactly when it wouldn't fit in a shard of its own.
   claim if (old change).action is :put(line) {
     if line.size + 1 > limit { fails } else { succeeds and result.line == line }
   }
@@ -37,6 +44,15 @@ fn accept(take change: Change, limit: SizeLimit) -> Update {
   product = match take action {
     :put(line) => Product { id, line }
     :delete => return Update { id, line: none }
+    :amend(line, variants) => {
+      base = (line else published_line(products, id)) else {
+        if variants.all(each => each.variant is none) { return Update { id, line: none } }
+        fail Refusal { id, reason: :no_such_product }
+      }
+
+      amended = with_variants(base, variants) catch _ { fail Refusal { id, reason: :unreadable } }
+      Product { id, line: amended }
+    }
   }
 
   if product.bytes() > limit {
@@ -48,6 +64,7 @@ fn accept(take change: Change, limit: SizeLimit) -> Update {
 
 // Returns the changes that can be made, and adds the others to `refusals`.
 pub fn screen(
+  products: [Product],
   take changes: List<Change>,
   limit: SizeLimit,
   edit refusals: List<Refusal>,
@@ -71,7 +88,7 @@ pub fn screen(
       every later in (old changes)[at..] { update.id < later.id }
     }
 
-    update = accept(change, limit) catch refusal {
+    update = accept(products, change, limit) catch refusal {
       refusals.push(refusal)
       continue
     }

@@ -26,6 +26,6 @@ test "matches a model that decides each product by itself" (rows: List<(Slot, St
   }
 
   var refusals = List<Refusal>()
-  expect merge(products, screen(changes, 5, edit refusals)) == expected
+  expect merge(products, screen(products, changes, 5, edit refusals)) == expected
   expect refusals == refused.map(id => Refusal { id, reason: :too_large(6, 5) })
 }

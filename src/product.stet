@@ -8,6 +8,12 @@ pub data Product { id: Text, line: Text }
 pub fn Product.bytes(self) -> Int { @line.size + 1 }
 
 // The members are sorted, so that a product that's sent again in another order changes no shard.
+pub fn sorted_json(value: json.Node) -> Text {
+  var tree = value.tree()
+  tree.sort()
+  tree.json()
+}
+
 pub fn Product.from_json(value: json.Node) -> Product {
   id = value.at("id").text(1)
   var skus = Set<Text>()
@@ -17,9 +23,27 @@ pub fn Product.from_json(value: json.Node) -> Product {
     skus.add(sku)
   }
 
-  var tree = value.tree()
-  tree.sort()
-  Product { id, line: tree.json() }
+  Product { id, line: sorted_json(value) }
+}
+
+// A variant's new JSON, or none if it's deleted.
+pub data VariantChange { sku: Text, variant: Text? }
+
+// Returns a product's line with these changes. A variant keeps its place even if it's deleted and
+// put back, so making the same changes again gives the same line. A new one goes last.
+pub fn with_variants(line: Str, changes: [VariantChange]) -> Text {
+  document = json.parse(line)
+  var variants = Map<Text, Text?>()
+  for variant in document.at("variants").items() {
+    variants[variant.at("sku").text()] = variant.json()
+  }
+
+  for change in changes { variants[change.sku] = change.variant }
+
+  remaining = variants.filter_map((_, variant) => variant).join(",")
+  var tree = document.tree()
+  _ = tree.put("variants", json.parse("[{remaining}]").tree())
+  tree.json()
 }
 
 // The products are in order of id, and so none is there twice.

@@ -160,7 +160,7 @@ fn revise(
   if shard is some(entry) and changes.is_empty() { return [:kept(entry)] }
 
   products: List<Product> = if shard is some(entry) { disk.read_shard(feed, entry) } else { [] }
-  merged = merging.merge(products, merging.screen(changes, limit, edit refusals))
+  merged = merging.merge(products, merging.screen(products, changes, limit, edit refusals))
   if shard is some(entry) and merged == products { return [:kept(entry)] }
 
   prove every product in products { owns(current.shards, at, product.id) }

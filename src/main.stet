@@ -17,6 +17,7 @@ type Command =
   | apply(feed: cli.File, changes: cli.FileOrDash)  // publish a batch of changes, from a file or -
   | recover(feed: cli.File)  // remove the shards that no partner can need
   | cat(feed: cli.File)  // print every product, as a partner would read them
+  | verify(feed: cli.File)  // check every shard against the index
 
 data Policy {
   max_shard_size: Text = "10MB",  // the most that a shard may hold, such as 50000, 10MB or 4MiB
@@ -60,13 +61,17 @@ fn read_batch(file: Path?) -> List<Change> {
   batch.into_changes()
 }
 
+fn describe(current: Index) -> Text {
+  products = current.shards.sum(shard => shard.products).with_noun("product", "products")
+  shards = current.shards.size.with_noun("shard", "shards")
+  "generation {current.generation}: {products} in {shards}"
+}
+
 fn summary(was: Index, now: Index) -> Text {
   earlier = was.names()
   kept = now.shards.count(shard => earlier.has(shard.name))
-  products = now.shards.sum(shard => shard.products).with_noun("product", "products")
-  shards = now.shards.size.with_noun("shard", "shards")
   turnover = "{kept} kept, {now.shards.size - kept} new, {was.shards.size - kept} retired"
-  "generation {now.generation}: {products} in {shards} ({turnover})"
+  "{describe(now)} ({turnover})"
 }
 
 // What became of a batch that was published.
@@ -124,12 +129,29 @@ fn cat(feed: Path) -> u8 {
   0
 }
 
+// It reports every bad shard, and not just the first.
+fn verify(feed: Path) -> u8 {
+  claim never uses files except [files.read]
+
+  current = disk.read_index(feed)
+  var exit_code: u8 = 0
+  for entry in current.shards {
+    _ = disk.read_shard(feed, entry) catch e {
+      exit_code = io.report(exit_failed, "shardfeed: {e}")
+    }
+  }
+
+  if exit_code == 0 { Console.print("{describe(current)}, all intact") }
+  exit_code
+}
+
 fn run(command: Command) -> u8 {
   match command {
     :init(feed, policy) => init(feed.path(), policy)
     :apply(feed, changes) => apply(feed.path(), changes.path())
     :recover(feed) => recover(feed.path())
     :cat(feed) => cat(feed.path())
+    :verify(feed) => verify(feed.path())
   }
 }
 

@@ -94,7 +94,7 @@ test "a folder that isn't a feed is refused" with scenarios {
     write_file("photos/cat.jpg", "")
     folder: Str = each("photos", "nowhere")
     stderr = "shardfeed: \"{folder}\" has no index. To start a feed there, use init\n"
-    for command in ["apply {folder} -", "cat {folder}", "recover {folder}"] {
+    for command in ["apply {folder} -", "cat {folder}", "recover {folder}", "verify {folder}"] {
       expect run_command(command) == CommandResult { exit_code: 3, stderr }
     }
   })
@@ -392,5 +392,24 @@ test "the deepest variant that's accepted can be read and changed again" with sc
     }
 
     expect send([put_variant("M", 1)]).exit_code == 0
+  })
+}
+
+test "verify names each bad shard, and apply won't build on one" with scenarios {
+  with_feed(() => {
+    _ = send([put("a", 150), put("b", 150), put("c", 150)])
+    expect run_command("verify feed")
+      == CommandResult { stdout: "generation 1: 3 products in 3 shards, all intact\n" }
+
+    published = fetch_index()
+    files = published.shards.map(shard => "feed/public/shards/{shard.name}")
+    write_file(files[0], product_line("A", 150) + "\n")
+    remove_file(files[2])
+    damaged = "shardfeed: \"{files[0]}\" is damaged: its contents don't match its name\n"
+    missing = "shardfeed: \"{files[2]}\": no such file or folder\n"
+    expect run_command("verify feed") == CommandResult { exit_code: 3, stderr: damaged + missing }
+    expect send([put("a", 60)]) == CommandResult { exit_code: 3, stderr: damaged }
+    expect send([put("b", 60), put("d", 60)]) == CommandResult { exit_code: 3, stderr: missing }
+    expect fetch_index() == published
   })
 }

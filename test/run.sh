@@ -1,6 +1,30 @@
 #!/bin/sh
 set -eu
-# Tries the built program, $PROGRAM, on a real disk. It runs in an empty folder.
+# Tries the built program, $PROGRAM, with the real clocks, locks and permissions.
 
-"$PROGRAM" init feed
-grep -qF '"shards":[]' feed/public/index.json
+expect_equal() { [ "$1" = "$2" ] || { echo "expected '$2', but got '$1'"; exit 1; }; }
+put() { echo '{"op":"put","product":{"id":"mug","variants":[{"sku":"'"$1"'"}]}}'; }
+
+umask 022
+"$PROGRAM" init feed --grace 1s
+put red > red.jsonl
+"$PROGRAM" apply feed red.jsonl
+put blue | "$PROGRAM" apply feed -
+expect_equal "$(ls feed/public/shards | wc -l)" 2
+sleep 2
+expect_equal "$("$PROGRAM" recover feed)" "1 shard removed, 0 still in grace"
+
+# A web server that runs as another user can read the feed.
+expect_equal "$(stat -c %a feed/public/index.json feed/public/shards/* | sort -u)" 644
+
+# A batch that changes nothing replaces no public file.
+identities() { stat -c '%n %i %y' feed/public/index.json feed/public/shards/*; }
+before=$(identities)
+put blue | "$PROGRAM" apply feed -
+expect_equal "$(identities)" "$before"
+
+# flock(1) keeps a writer waiting, but not a reader.
+code=0
+flock feed timeout 1 "$PROGRAM" apply feed red.jsonl || code=$?
+expect_equal "$code" 124
+expect_equal "$(flock feed "$PROGRAM" cat feed)" '{"id":"mug","variants":[{"sku":"blue"}]}'

@@ -10,7 +10,7 @@ import unix { Process }
 import ./grace { Clocks, Ledger }
 import ./index { Entry, Index, is_shard_name }
 import ./product { Product }
-import ./shard { Shard, products_in }
+import ./shard { Shard, name_for, products_in }
 
 pub type Problem =
   | not_a_feed(folder: Text)
@@ -84,6 +84,9 @@ pub fn read_shard(feed: Path, entry: Entry) -> List<Product> {
 // The file appears whole or not at all. One that's there already is left alone, so that the time
 // and the ETag that a web server gives it stay the same.
 pub fn write_shard(feed: Path, shard: Shard) {
+  claim before io.save(path, contents, _) { path == shard_file(feed, name_for(contents)) }
+  claim never uses files except [files.read, io.save]
+
   file = shard_file(feed, shard.entry.name)
   if io.exists(file) and io.read(file) == shard.contents { return }
   io.save(file, shard.contents)
@@ -138,6 +141,14 @@ pub fn recover(feed: Path) -> Recovered {
   claim before remove_shard(_, name) {
     last Ledger.settled returned ledger and not ledger.holds(name)
   }
+
+  claim never uses files except [
+    files.read,
+    io.sync,
+    remove_shard,
+    file_changes.remove_temps,
+    save_ledger,
+  ]
 
   // Until the index is synced, a power cut could bring back the one before it.
   claim before read_clocks() { io.sync returned _ }

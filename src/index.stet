@@ -43,6 +43,7 @@ pub spec fn is_layout(shards: [Entry], limit: Int) -> Bool {
 // The generation only goes up if the shards are different.
 pub fn Index.followed_by(self, take shards: List<Entry>) -> Index {
   proved require is_layout(shards, @max_shard_bytes)
+  claim result.max_shard_bytes == @max_shard_bytes and result.grace == @grace
 
   generation = if shards == @shards { @generation } else { @generation + 1 }
   Index { generation, max_shard_bytes: @max_shard_bytes, grace: @grace, shards }

@@ -9,6 +9,16 @@ import ./index { Index, SizeLimit }
 import ./merging { Refusal }
 import ./rewriting
 
+// These are the only ways that it changes a file.
+claim never uses files except [
+  files.read,
+  disk.create,
+  disk.lock,
+  disk.write_shard,
+  disk.publish,
+  disk.recover,
+]
+
 // Publishes a product catalog as size-limited shards, and rewrites only those that change.
 data Options { command: Command }
 

@@ -120,6 +120,23 @@ fn Step.apply_to(self, edit model: Catalog) -> Text {
   put(id, bytes)
 }
 
+// A shard with no change between its first id and the next shard's is kept, or else joined whole.
+fn expect_stable(before: [partner.Listed], after: [partner.Listed], changed_ids: [Text]) {
+  for at, shard in before {
+    is_affected = changed_ids.any(id => {
+      (at == 0 or shard.first_id <= id) and (at == before.size - 1 or id < before[at + 1].first_id)
+    })
+
+    is_joined = after.any(other => {
+      other.first_id <= shard.first_id
+        and shard.last_id <= other.last_id
+        and shard.bytes < other.bytes <= 150
+    })
+
+    expect is_affected or is_joined or after.has(shard)
+  }
+}
+
 test "after each batch, a partner reads what a plain map holds" (batches: [List<Step>; 4])
     with scenarios {
   with_feed(() => {
@@ -135,11 +152,14 @@ test "after each batch, a partner reads what a plain map holds" (batches: [List<
         }
       }
 
+      earlier = fetch_index()
+      changed = (model.keys() + allowed.keys()).filter(id => model.get(id) != allowed.get(id))
       model = allowed
       expect send(lines).exit_code == if model == wanted { 0 } else { 1 }
 
       published = fetch_index()
       expect fetch_catalog(published) == model
+      expect_stable(earlier.shards, published.shards, changed)
       for at in 1..published.shards.size {
         expect published.shards[at - 1].bytes + published.shards[at].bytes > 150
       }

@@ -18,3 +18,28 @@
 5. A shard that a batch doesn't change keeps its name, unless it's joined to a small neighbor.
 6. A run publishes all that it accepted or nothing, whatever crashes and whatever else is running.
 7. Recovery leaves no shard behind that no partner can need.
+
+## Other rules
+- `init` fixes the size limit and the grace period. Run again, it does nothing if they're the same,
+  and fails if they aren't. It also fails in a folder that has shards but no index.
+- A product's size is its compact JSON and a newline. 1MB is 1,000,000 bytes, and 1MiB is 1,048,576.
+- Ids and skus are strings that aren't empty, and are compared byte by byte.
+- Members are published in order of name. Numbers keep their spelling, and variants their order.
+- A batch may have blank lines. A line is bad if it nests over 99 levels, repeats a member or a sku,
+  has half of a surrogate pair, or has an unknown member beside `op`.
+- In a batch, `put` and `delete` override all earlier changes to that product. Only the product's
+  final form is held to the size limit, and if that's refused, so are all of its changes.
+- Deleting a product or a variant that isn't there does nothing.
+- `put_variant` is refused if there's no such product, but is ignored if its own batch deleted it.
+- A new variant goes last. One that a batch deletes and puts back keeps its place.
+- A batch that changes nothing leaves the index and its generation alone.
+- A shard that's over the limit is split into about equal parts, which aim for at most three
+  quarters of the limit. Neighbors are joined if together they fit in three quarters. No shard is
+  empty.
+- A grace period begins once the switch is durable, or at the next run after a crash. It only counts
+  time that both the date and the machine's uptime show.
+- If retired.json is missing, each shard that isn't in the index gets a new grace period. If it's
+  damaged, `apply` and `recover` fail until someone deletes it.
+- A batch fails if it needs a shard that's damaged or missing. Any copy with that name will mend it.
+- Recovery leaves a file alone unless it's named like a shard or like one of its temporary files.
+- New files follow the umask, and a link in the feed's folder can't lead out of it.

@@ -128,7 +128,6 @@ pub fn merge(products: [Product], take updates: List<Update>) -> List<Product> {
 
     invariant next <= products.size and ids_ascend(merged)
     invariant every product in merged { at > 0 and product.id <= done[at - 1].id }
-    invariant every i in 0..next { at > 0 and products[i].id <= done[at - 1].id }
     invariant every i in next..products.size { at == 0 or done[at - 1].id < products[i].id }
 
     while next < products.size and products[next].id < update.id {

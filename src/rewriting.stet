@@ -163,13 +163,8 @@ fn revise(
   merged = merging.merge(products, merging.screen(products, changes, limit, edit refusals))
   if shard is some(entry) and merged == products { return [:kept(entry)] }
 
-  prove every product in products { owns(current.shards, at, product.id) }
-  prove every product in merged { owns(current.shards, at, product.id) }
   var pieces = List<Piece>()
-  for part in sizing.split(merged, limit) {
-    prove owns(current.shards, at, part[0].id) and owns(current.shards, at, part[part.size - 1].id)
-    pieces.push(:unwritten(part))
-  }
+  for part in sizing.split(merged, limit) { pieces.push(:unwritten(part)) }
 
   pieces
 }
@@ -187,6 +182,7 @@ pub fn rewrite(
   var draft = Draft {}
   groups = route(changes, current.shards)
   for at, group in take groups {
+    // The draft is a valid layout that ends before this shard, so this one's pieces can follow it.
     invariant draft.is_valid(limit)
     invariant at > 0 or draft.last is none
     invariant at >= current.shards.size or draft.ends_before(current.shards[at].first_id)

@@ -41,6 +41,7 @@ an flock on the feed's folder. A run may be killed at any point, and it's safe t
 | 1 | The products named on standard error were refused, and stay as they were. The rest are published. |
 | 2 | The command line is wrong, or the batch can't be read or has a bad line. Nothing has changed. |
 | 3 | The feed is missing or damaged, or the disk failed. The batch is published whole or not at all. |
+| 101, 141 | Output couldn't be written, or its pipe was closed. A bug also gives 101. |
 
 ## Serving the feed
 Serve `feed/public`. A partner fetches `index.json`, and then `shards/NAME` for each name that they
@@ -69,7 +70,8 @@ Proved, for every input:
   nothing else. Splitting keeps each product once and whole, and only happens over the limit.
 - The function that writes shards saves each under the SHA-256 of its contents.
 - The shards that a switch retires are recorded before it. Their grace periods are counted down in
-  full, and setting the date or rebooting can't make the count run fast.
+  full, and setting the date or rebooting can't make the count run fast. Reading the clocks and
+  the saved record for that count is only tested.
 - Recovery never removes a shard that's in the index, or that's recorded as having grace left.
 
 Checked at run time: each index that's read is checked for sizes and overlaps, and each shard that's

@@ -106,9 +106,9 @@ fn save_ledger(feed: Path, ledger: Ledger) {
 // `recover` afterward to start the grace period.
 pub fn publish(feed: Path, state: Recovered, next: Index) {
   // The ledger is saved first, or a crash would make retired shards look as if never published.
-  claim before save_index(_, _) {
+  claim before save_index(_, published) {
     last save_ledger(_, saved) returned _ and every shard in state.index.shards {
-      next.lists(shard.name) or saved.switching.has(shard.name)
+      published.lists(shard.name) or saved.switching.has(shard.name)
     }
   }
 

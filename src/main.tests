@@ -5,7 +5,8 @@ import server/scenarios {
   CommandResult, check_all_or_nothing, check_concurrent, main_host, move_clock, read_file,
   remove_file, run_command, wait, write_file,
 }
-import ./partner { Catalog, delete, fetch_catalog, fetch_index, files_in, product_line, put }
+import ./model { Edit, Id, Model }
+import ./partner { delete, fetch_catalog, fetch_index, files_in, product_line, put }
 
 fn with_tool(scene: fn()) { scenarios.run(main, autostart: false, scene) }
 
@@ -100,26 +101,6 @@ test "a folder that isn't a feed is refused" with scenarios {
   })
 }
 
-// There are few ids, so that changes often meet.
-type SomeId = Int where 0 <= it < 12
-type SomeSize = Int where 40 <= it <= 210
-type Step = put(SomeId, SomeSize) | put_small(SomeId) | delete(SomeId)
-
-// Makes the change to a plain map, and returns its line for the batch.
-fn Step.apply_to(self, edit model: Catalog) -> Text {
-  (id, bytes) = match self {
-    :put(number, size) => ("{number}", Int(size))
-    :put_small(number) => ("{number}", 40)
-    :delete(number) => {
-      _ = model.swap_remove("{number}")
-      return delete("{number}")
-    }
-  }
-
-  model[id] = product_line(id, bytes)
-  put(id, bytes)
-}
-
 // A shard with no change between its first id and the next shard's is kept, or else joined whole.
 fn expect_stable(before: [partner.Listed], after: [partner.Listed], changed_ids: [Text]) {
   for at, shard in before {
@@ -137,29 +118,23 @@ fn expect_stable(before: [partner.Listed], after: [partner.Listed], changed_ids:
   }
 }
 
-test "after each batch, a partner reads what a plain map holds" (batches: [List<Step>; 4])
+test "after each batch, a partner reads what a plain map holds" (batches: [List<(Id, Edit)>; 4])
     with scenarios {
   with_feed(() => {
-    var model: Catalog = Map()
+    var plain = Model.new()
     for steps in batches {
-      var wanted = copy model, lines = List<Text>(), allowed: Catalog = Map()
-      for step in steps { lines.push(step.apply_to(edit wanted)) }
-      for id, line in wanted {
-        if line.size < 200 {
-          allowed[id] = line
-        } else if model.get(id) is some(was) {
-          allowed[id] = was
-        }
-      }
+      (earlier, was) = (fetch_index(), plain.catalog())
+      sent = plain.apply(steps)
+      outcome = send(sent.lines)
+      expect outcome.exit_code == if sent.refused.is_empty() { 0 } else { 1 }
+      expect outcome.stderr.lines().size == sent.refused.size
 
-      earlier = fetch_index()
-      changed = (model.keys() + allowed.keys()).filter(id => model.get(id) != allowed.get(id))
-      model = allowed
-      expect send(lines).exit_code == if model == wanted { 0 } else { 1 }
+      (published, wanted) = (fetch_index(), plain.catalog())
+      expect fetch_catalog(published).entry_list() == wanted.entry_list()
 
-      published = fetch_index()
-      expect fetch_catalog(published) == model
+      changed = (was.keys() + wanted.keys()).filter(id => was.get(id) != wanted.get(id))
       expect_stable(earlier.shards, published.shards, changed)
+      expect published.generation == earlier.generation + if changed.is_empty() { 0 } else { 1 }
       for at in 1..published.shards.size {
         expect published.shards[at - 1].bytes + published.shards[at].bytes > 150
       }
@@ -374,6 +349,15 @@ test "variants change inside their product, and repeating a batch is harmless" w
       expect fetch_catalog(fetch_index()).values()
         == [`{"id":"shirt","variants":[{"sku":"S","stock":1},{"sku":"L","stock":2}]}`]
     }
+  })
+}
+
+test "a new variant goes last, even if its batch first deleted it in vain" with scenarios {
+  with_feed(() => {
+    _ = send([`{"op":"put","product":{"id":"shirt","variants":[]}}`])
+    expect send([delete_variant("L"), put_variant("M", 1), put_variant("L", 2)]).exit_code == 0
+    expect fetch_catalog(fetch_index()).values()
+      == [`{"id":"shirt","variants":[{"sku":"M","stock":1},{"sku":"L","stock":2}]}`]
   })
 }
 

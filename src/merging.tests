@@ -1,3 +1,6 @@
+import ./batch { Batch }
+import ./model { Edit, Id, Model }
+
 type Slot = absent | present
 type Step = nothing | put | put_too_large | delete
 
@@ -28,4 +31,46 @@ test "matches a model that decides each product by itself" (rows: List<(Slot, St
   var refusals = List<Refusal>()
   expect merge(products, screen(products, changes, 5, edit refusals)) == expected
   expect refusals == refused.map(id => Refusal { id, reason: :too_large(6, 5) })
+}
+
+// Sends each batch twice, as after a crash, and compares the products with the plain model's.
+fn expect_as_modeled(batches: [List<(Id, Edit)>]) {
+  var plain = Model.new(), products = List<Product>()
+  for steps in batches {
+    sent = plain.apply(steps)
+    for _ in 0..2 {
+      var batch = Batch.new(), refusals = List<Refusal>()
+      for line in sent.lines { batch.add_line(line) }
+      updates = screen(products, batch.into_changes(), model.limit, edit refusals)
+      products = merge(products, updates)
+      expect products == plain.catalog().map((id, line) => Product { id, line })
+      expect refusals.map(refusal => copy refusal.id) == sent.refused
+    }
+  }
+}
+
+test "batches of every kind of change match the model" (batches: [List<(Id, Edit)>; 4]) {
+  expect_as_modeled(batches)
+}
+
+test "many changes to one product match the model" (batches: [List<Edit>; 4]) {
+  expect_as_modeled(batches.map(steps => steps.map(step => (Id.small, step))))
+}
+
+test "every run of up to four changes to one product matches the model" {
+  edits: List<Edit> = [
+    :put(160),  // It has room for one variant.
+    :put_with_variants,
+    :delete,
+    :put_variant(:s, 1),
+    :put_variant(:l, 2),
+    :delete_variant(:s),
+    :delete_variant(:l),
+  ]
+  first: Edit = each(:delete, :put_small, :put(160), :put_with_variants)
+  var runs: List<List<(Id, Edit)>> = [[]]
+  for _ in 0..4 {
+    runs = runs.flat_map(run => edits.map(step => run + [(Id.small, step)]))
+    for run in runs { expect_as_modeled([[(Id.small, first)], run]) }
+  }
 }

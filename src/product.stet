@@ -38,7 +38,11 @@ pub fn with_variants(line: Str, changes: [VariantChange]) -> Text {
     variants[variant.at("sku").text()] = variant.json()
   }
 
-  for change in changes { variants[change.sku] = change.variant }
+  for change in changes {
+    // Deleting a variant that isn't there mustn't hold a place for it.
+    if change.variant is none and not variants.has(change.sku) { continue }
+    variants[change.sku] = change.variant
+  }
 
   remaining = variants.filter_map((_, variant) => variant).join(",")
   var tree = document.tree()

@@ -1,10 +1,12 @@
 // These tests run the real main on a simulated machine.
-import sim
+import random
 import tasks
+import unix { Process }
 import server/scenarios {
   CommandResult, check_all_or_nothing, check_concurrent, main_host, move_clock, read_file,
   remove_file, run_command, wait, write_file,
 }
+import ./history { History, Interruption, interrupt_batch, most_operations, random_event }
 import ./model { Edit, Id, Model }
 import ./partner { delete, fetch_catalog, fetch_index, files_in, product_line, put }
 
@@ -245,35 +247,19 @@ test "whatever fails, recovery keeps what partners need and nothing else" with s
   })
 }
 
-type Interruption = resumes | killed | power_cut
-
-const most_operations = 160
-
 test "an index that's read at any point of a stalled run gets its whole grace period"
     with scenarios {
   set_time_limit(120s)
   with_feed(() => {
     prepare_batch()
     (operation, interruption) = (each(1..=most_operations), each(Interruption.all))
-    (_, seen) = sim.pause_at_file_operation(
-      operation,
-      3m,
-      () => run_command("apply feed batch"),
-      _ => {
-        wait(2m)
-        published = fetch_index()
-        _ = fetch_catalog(published)
-        match interruption {
-          :resumes => {}
-          :killed => main_host().kill()
-          :power_cut => main_host().power_loss()
-        }
+    seen = interrupt_batch(operation, interruption, () => {
+      wait(2m)
+      published = fetch_index()
+      _ = fetch_catalog(published)
+      published
+    })
 
-        published
-      },
-    )
-
-    main_host().start()
     if operation == most_operations { expect seen is none }  // So no operation was left out.
     for delay in [0s, 58s] {
       wait(delay)
@@ -282,6 +268,37 @@ test "an index that's read at any point of a stalled run gets its whole grace pe
     }
 
     expect_no_leftovers(1m)
+  })
+}
+
+// The simulated machine's own uptime doesn't start again after a power cut.
+shared type Uptime { booted_at: MonotonicTime? = none }
+
+fn Uptime.restart(edit self) { @booted_at = Clock.monotonic() }
+
+Uptime is Process {
+  fn read_clock(self, which: unix.SystemClock) -> Int {
+    expect which == :since_boot
+    booted_at = @booted_at else return Process.read_clock(which)
+    (Clock.monotonic() - booted_at).micros() * 1000
+  }
+
+  forward pid, user, group, identity, groups, is_alive, resource_limit, priority, host_name
+  forward program_name, program_path, system, uname, cpu_count, cpus, resource_usage
+}
+
+test "through a long history, each index keeps its shards for its grace period" (seed: u64)
+    with scenarios, Process = Uptime {} {
+  set_time_limit(120s)
+  with_feed(grace: history.grace, () => {
+    var past = History.new(), rng = random.new(seed)
+    for _ in 0..150 {
+      event = random_event(edit rng)
+      past.play(event)
+      if event is :reboot(_) | :interrupt(_, _, _, _, :power_cut) { Process.restart() }
+    }
+
+    expect_no_leftovers(history.grace)
   })
 }
 

@@ -29,24 +29,35 @@ pub Problem is Shown {
   }
 }
 
+fn lock_folder(feed: Path) -> Path { "{feed}/" }
 fn ledger_file(feed: Path) -> Path { "{feed}/retired.json" }
 fn public_folder(feed: Path) -> Path { "{feed}/public" }
 fn index_file(feed: Path) -> Path { "{feed}/public/index.json" }
 fn shard_folder(feed: Path) -> Path { "{feed}/public/shards" }
 fn shard_file(feed: Path, name: Str) -> Path { "{feed}/public/shards/{name}" }
 
+// A feed that no other run can write until this is dropped. Whatever changes a file takes one.
+pub type LockedFeed { pub readonly path: Path, lock: io.Lock }
+
 // Waits for other writers. It's an flock, so the kernel releases it however the run ends.
-pub fn lock(feed: Path) -> io.Lock {
-  io.lock("{feed}/") catch io.Error { reason: :missing, .. } {
+pub fn lock(feed: Path) -> LockedFeed {
+  claim if succeeds {
+    result.path == feed
+      and any io.lock(path, _, is_shared) returned _ { path == lock_folder(feed) and not is_shared }
+  }
+
+  held = io.lock(lock_folder(feed)) catch io.Error { reason: :missing, .. } {
     fail Problem.not_a_feed(feed.display())
   }
+
+  LockedFeed { path: feed, lock: held }
 }
 
 // Starts a feed with an empty index. It's safe to repeat, and then changes nothing.
 pub fn create(feed: Path, empty: Index) {
   // Each level is made by itself, so that it's synced even if a killed run had already made it.
   io.make_folders(feed)
-  _lock = lock(feed)
+  locked = lock(feed)
   io.make_folders(public_folder(feed))
   io.make_folders(shard_folder(feed))
 
@@ -61,7 +72,7 @@ pub fn create(feed: Path, empty: Index) {
 
   // An empty index would tell partners that every product is gone.
   if not io.list_names(shard_folder(feed)).is_empty() { fail Problem.lost_index(feed.display()) }
-  save_index(feed, empty)
+  save_index(locked, empty)
 }
 
 pub fn read_index(feed: Path) -> Index {
@@ -73,7 +84,9 @@ pub fn read_index(feed: Path) -> Index {
   json.decode_saved<Index>(saved) catch e { fail Problem.damaged(file.display(), "{e}") }
 }
 
-fn save_index(feed: Path, next: Index) { io.save(index_file(feed), json.encode(next) + "\n") }
+fn save_index(feed: LockedFeed, next: Index) {
+  io.save(index_file(feed.path), json.encode(next) + "\n")
+}
 
 pub fn read_shard(feed: Path, entry: Entry) -> List<Product> {
   file = shard_file(feed, entry.name)
@@ -83,11 +96,11 @@ pub fn read_shard(feed: Path, entry: Entry) -> List<Product> {
 
 // The file appears whole or not at all. One that's there already is left alone, so that the time
 // and the ETag that a web server gives it stay the same.
-pub fn write_shard(feed: Path, shard: Shard) {
-  claim before io.save(path, contents, _) { path == shard_file(feed, name_for(contents)) }
+pub fn write_shard(feed: LockedFeed, shard: Shard) {
+  claim before io.save(path, contents, _) { path == shard_file(feed.path, name_for(contents)) }
   claim never uses files except [files.read, io.save]
 
-  file = shard_file(feed, shard.entry.name)
+  file = shard_file(feed.path, shard.entry.name)
   if io.exists(file) and io.read(file) == shard.contents { return }
   io.save(file, shard.contents)
 }
@@ -98,13 +111,13 @@ fn read_ledger(feed: Path) -> Ledger? {
   json.decode_saved<Ledger>(saved) catch e { fail Problem.damaged(file.display(), "{e}") }
 }
 
-fn save_ledger(feed: Path, ledger: Ledger) {
-  io.save(ledger_file(feed), json.encode(ledger) + "\n")
+fn save_ledger(feed: LockedFeed, ledger: Ledger) {
+  io.save(ledger_file(feed.path), json.encode(ledger) + "\n")
 }
 
-// Switches partners to the next index, by one rename. The caller has to hold the lock, and call
-// `recover` afterward to start the grace period.
-pub fn publish(feed: Path, state: Recovered, next: Index) {
+// Switches partners to the next index, by one rename. The caller has to call `recover` afterward,
+// to start the grace period.
+pub fn publish(feed: LockedFeed, state: Recovered, next: Index) {
   // The ledger is saved first, or a crash would make retired shards look as if never published.
   claim before save_index(_, published) {
     last save_ledger(_, saved) returned _ and every shard in state.index.shards {
@@ -112,7 +125,8 @@ pub fn publish(feed: Path, state: Recovered, next: Index) {
     }
   }
 
-  io.sync(shard_folder(feed))  // A shard that was found there may be from a run that was killed.
+  // A shard that was found there may be from a run that was killed.
+  io.sync(shard_folder(feed.path))
   save_ledger(feed, state.ledger.before_switch(state.index, next))
   save_index(feed, next)
 }
@@ -121,7 +135,9 @@ fn read_clocks() -> Clocks {
   Clocks { date: Clock.now(), uptime: Process.read_clock(:since_boot) / 1000 * 1us }
 }
 
-fn remove_shard(feed: Path, name: Str) { io.remove(shard_file(feed, name), durable: false) }
+fn remove_shard(feed: LockedFeed, name: Str) {
+  io.remove(shard_file(feed.path, name), durable: false)
+}
 
 // A feed as recovery left it.
 pub type Recovered {
@@ -131,8 +147,8 @@ pub type Recovered {
 }
 
 // Starts the grace period of the last switch, and removes the shards whose grace is over, those
-// that were never published, and half-written files. The caller has to hold the lock.
-pub fn recover(feed: Path) -> Recovered {
+// that were never published, and half-written files.
+pub fn recover(feed: LockedFeed) -> Recovered {
   // It never removes a shard that the index names, or one that has any grace left.
   claim before remove_shard(_, name) {
     last read_index returned current and not current.lists(name)
@@ -153,20 +169,20 @@ pub fn recover(feed: Path) -> Recovered {
   // Until the index is synced, a power cut could bring back the one before it.
   claim before read_clocks() { io.sync returned _ }
 
-  current = read_index(feed)
-  io.sync(public_folder(feed))
+  current = read_index(feed.path)
+  io.sync(public_folder(feed.path))
   now = read_clocks()
 
   // With no ledger, any shard may have been retired just now.
-  names = io.list_names(shard_folder(feed)).filter(name => is_shard_name(name))
-  saved = read_ledger(feed)
+  names = io.list_names(shard_folder(feed.path)).filter(name => is_shard_name(name))
+  saved = read_ledger(feed.path)
   ledger = (saved else Ledger { switching: Set.of(names), as_of: now }).settled(current, now)
 
   // Files are removed before the ledger is saved, so that this can make room on a full disk.
   live = current.names()
   unneeded = names.filter(name => not live.has(name) and not ledger.holds(name))
   for name in unneeded { remove_shard(feed, name) }
-  for folder in [feed, public_folder(feed), shard_folder(feed)] {
+  for folder in [feed.path, public_folder(feed.path), shard_folder(feed.path)] {
     _ = file_changes.remove_temps(folder)
     io.sync(folder)
   }

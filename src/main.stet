@@ -19,6 +19,9 @@ claim never uses files except [
   disk.recover,
 ]
 
+// A run takes the lock once, so no other writer can come between its reading and its publishing.
+claim before disk.lock(_) { disk.lock never called }
+
 // Publishes a product catalog as size-limited shards, and rewrites only those that change.
 data Options { command: Command }
 
@@ -87,10 +90,10 @@ fn summary(was: Index, now: Index) -> Text {
 // What became of a batch that was published.
 data Outcome { summary: Text, refusals: List<Refusal>, cleanup_problem: LogLine? = none }
 
-fn update(feed: Path, take changes: List<Change>) -> Outcome {
+fn update(path: Path, take changes: List<Change>) -> Outcome {
   proved require changes_ascend(changes)
 
-  _lock = disk.lock(feed)
+  feed = disk.lock(path)
   state = disk.recover(feed)
   var refusals = List<Refusal>()
   next = rewriting.rewrite(feed, state.index, changes, edit refusals)
@@ -119,9 +122,9 @@ fn apply(feed: Path, file: Path?) -> u8 {
 }
 
 fn recover(feed: Path) -> u8 {
-  lock = disk.lock(feed)
-  state = disk.recover(feed)
-  _ = take lock
+  locked = disk.lock(feed)
+  state = disk.recover(locked)
+  _ = take locked
 
   removed = state.removed.with_noun("shard", "shards")
   Console.print("{removed} removed, {state.ledger.grace_left.size} still in grace")

@@ -1,7 +1,7 @@
 // Turns an index and a batch into the next index. It walks the shards in order, reads only those
 // that it has to, and writes each new one as soon as its right-hand neighbor is known.
 import ./batch { Change, changes_ascend }
-import ./disk
+import ./disk { LockedFeed }
 import ./index { Entry, Index, SizeLimit, is_layout }
 import ./merging { Refusal }
 import ./product { Product, ids_ascend, total_bytes }
@@ -40,14 +40,14 @@ fn Piece.bytes(self) -> Int {
   }
 }
 
-fn Piece.into_products(take self, feed: Path) -> List<Product> {
+fn Piece.into_products(take self, feed: LockedFeed) -> List<Product> {
   match take self {
-    :kept(entry) => disk.read_shard(feed, entry)
+    :kept(entry) => disk.read_shard(feed.path, entry)
     :unwritten(products) => products
   }
 }
 
-fn Piece.write(self, feed: Path) -> Entry {
+fn Piece.write(self, feed: LockedFeed) -> Entry {
   proved require if self is :unwritten(products) { products.size > 0 and ids_ascend(products) }
 
   match self {
@@ -75,7 +75,7 @@ spec fn Draft.ends_before(self, id: [u8]) -> Bool {
   last.last_id() < id
 }
 
-fn Draft.add(edit self, feed: Path, limit: SizeLimit, take piece: Piece) {
+fn Draft.add(edit self, feed: LockedFeed, limit: SizeLimit, take piece: Piece) {
   proved require @is_valid(limit) and piece.fits(limit) and @ends_before(piece.first_id())
   claim if succeeds { @is_valid(limit) }
   claim if succeeds {
@@ -133,7 +133,7 @@ fn route(take changes: List<Change>, shards: [Entry]) -> List<List<Change>> {
 
 // Returns what takes the place of one shard, or of the whole feed if that has none.
 fn revise(
-  feed: Path,
+  feed: LockedFeed,
   current: Index,
   at: Size,
   take changes: List<Change>,
@@ -159,7 +159,12 @@ fn revise(
   limit = current.max_shard_bytes
   if shard is some(entry) and changes.is_empty() { return [:kept(entry)] }
 
-  products: List<Product> = if shard is some(entry) { disk.read_shard(feed, entry) } else { [] }
+  products: List<Product> = if shard is some(entry) {
+    disk.read_shard(feed.path, entry)
+  } else {
+    []
+  }
+
   merged = merging.merge(products, merging.screen(products, changes, limit, edit refusals))
   if shard is some(entry) and merged == products { return [:kept(entry)] }
 
@@ -171,7 +176,7 @@ fn revise(
 
 // Writes the shards that the changes call for, and returns an index of them, not yet published.
 pub fn rewrite(
-  feed: Path,
+  feed: LockedFeed,
   current: Index,
   take changes: List<Change>,
   edit refusals: List<Refusal>,

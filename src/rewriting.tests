@@ -13,7 +13,7 @@ fn delete(id: Str) -> Change { Change { id, action: :delete } }
 
 fn Index.after(self, take changes: List<Change>) -> Index {
   var refusals = List<Refusal>()
-  rewrite("feed", self, changes, edit refusals)
+  rewrite(disk.lock("feed"), self, changes, edit refusals)
 }
 
 // The ids in each shard's file, as in "ab cd".

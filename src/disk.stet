@@ -36,6 +36,12 @@ fn index_file(feed: Path) -> Path { "{feed}/public/index.json" }
 fn shard_folder(feed: Path) -> Path { "{feed}/public/shards" }
 fn shard_file(feed: Path, name: Str) -> Path { "{feed}/public/shards/{name}" }
 
+spec fn has_saved(file: Path, contents: [u8]) -> Bool {
+  any io.save(path, saved, is_durable) returned _ {
+    path == file and saved == contents and is_durable
+  }
+}
+
 // A feed that no other run can write until this is dropped. Whatever changes a file takes one.
 pub type LockedFeed { pub readonly path: Path, lock: io.Lock }
 
@@ -76,6 +82,11 @@ pub fn create(feed: Path, empty: Index) {
 }
 
 pub fn read_index(feed: Path) -> Index {
+  claim if succeeds {
+    last io.read(index_file(feed)) returned contents
+      and result == json.decode_saved<Index>(contents)
+  }
+
   file = index_file(feed)
   saved = io.read(file) catch io.Error { reason: :missing, .. } {
     fail Problem.not_a_feed(feed.display())
@@ -85,6 +96,8 @@ pub fn read_index(feed: Path) -> Index {
 }
 
 fn save_index(feed: LockedFeed, next: Index) {
+  claim if succeeds { has_saved(index_file(feed.path), json.encode(next) + "\n") }
+
   io.save(index_file(feed.path), json.encode(next) + "\n")
 }
 
@@ -106,24 +119,57 @@ pub fn write_shard(feed: LockedFeed, shard: Shard) {
 }
 
 fn read_ledger(feed: Path) -> Ledger? {
+  claim if succeeds and result is some(ledger) {
+    last io.read(ledger_file(feed)) returned contents
+      and identical(ledger, json.decode_saved<Ledger>(contents))
+  }
+
+  // A ledger that's damaged or can't be read isn't taken for a missing one.
+  claim if succeeds and result is none {
+    io.read(ledger_file(feed)) failed io.Error { reason: :missing, .. }
+  }
+
   file = ledger_file(feed)
   saved = io.read(file) catch io.Error { reason: :missing, .. } { return none }
   json.decode_saved<Ledger>(saved) catch e { fail Problem.damaged(file.display(), "{e}") }
 }
 
 fn save_ledger(feed: LockedFeed, ledger: Ledger) {
+  claim if succeeds {
+    has_saved(ledger_file(feed.path), json.encode(ledger) + "\n")
+  }
+
   io.save(ledger_file(feed.path), json.encode(ledger) + "\n")
 }
 
 // Switches partners to the next index, by one rename. The caller has to call `recover` afterward,
 // to start the grace period.
 pub fn publish(feed: LockedFeed, state: Recovered, next: Index) {
-  // The ledger is saved first, or a crash would make retired shards look as if never published.
-  claim before save_index(_, published) {
-    last save_ledger(_, saved) returned _ and every shard in state.index.shards {
-      published.lists(shard.name) or saved.switching.has(shard.name)
-    }
+  claim before save_index(_, published) { published == next }
+  claim if succeeds { save_index returned _ }
+  claim never uses files except [io.sync, save_ledger, save_index]
+
+  // The ledger is saved first, or a crash would make the shards of one of the two indexes look as
+  // if never published.
+  claim before save_index(_, _) {
+    last save_ledger(_, saved) returned _
+      and (every shard in state.index.shards {
+        next.lists(shard.name) or saved.switching.has(shard.name)
+      })
+      and every shard in next.shards {
+        state.index.lists(shard.name) or saved.switching.has(shard.name)
+      }
   }
+
+  // The grace periods of earlier switches go on as they were.
+  claim before save_ledger(_, saved) {
+    identical(saved.grace_left, state.ledger.grace_left)
+      and saved.as_of == state.ledger.as_of
+      and every name in state.ledger.switching { saved.switching.has(name) }
+  }
+
+  // A power cut can't keep the index and lose the name of one of its shards.
+  claim before save_index(_, _) { io.sync(shard_folder(feed.path)) returned _ }
 
   // A shard that was found there may be from a run that was killed.
   io.sync(shard_folder(feed.path))
@@ -132,10 +178,18 @@ pub fn publish(feed: LockedFeed, state: Recovered, next: Index) {
 }
 
 fn read_clocks() -> Clocks {
+  claim last Clock.now returned date and result.date == date
+  claim last Process.read_clock(:since_boot) returned nanos
+    and result.uptime.micros() == nanos / 1000
+
   Clocks { date: Clock.now(), uptime: Process.read_clock(:since_boot) / 1000 * 1us }
 }
 
 fn remove_shard(feed: LockedFeed, name: Str) {
+  claim before io.remove(path, _) { path == shard_file(feed.path, name) }
+  claim if succeeds { io.remove returned _ }
+  claim never uses files except [io.remove]
+
   io.remove(shard_file(feed.path, name), durable: false)
 }
 
@@ -151,11 +205,53 @@ pub type Recovered {
 pub fn recover(feed: LockedFeed) -> Recovered {
   // It never removes a shard that the index names, or one that has any grace left.
   claim before remove_shard(_, name) {
-    last read_index returned current and not current.lists(name)
+    last read_index(feed.path) returned current and not current.lists(name)
   }
 
   claim before remove_shard(_, name) {
     last Ledger.settled returned ledger and not ledger.holds(name)
+  }
+
+  // It removes every other shard that it finds.
+  claim if succeeds {
+    last io.list_names(shard_folder(feed.path)) returned found and every name in found {
+      not is_shard_name(name)
+        or result.index.lists(name)
+        or result.ledger.holds(name)
+        or remove_shard(name: name) returned _
+    }
+  }
+
+  // Grace is counted once, by the index and the clocks that were just read.
+  claim Ledger.settled.calls.size <= 1
+  claim before Ledger.settled(_, current, now) {
+    last read_index(feed.path) returned found
+      and found == current
+      and last read_clocks returned clocks
+      and clocks == now
+  }
+
+  // It's counted from the saved ledger. If there's none, every shard starts a new period.
+  claim before Ledger.settled(ledger, _, _) {
+    last read_ledger(feed.path) returned found
+      and if found is some(saved) {
+        identical(ledger, saved)
+      } else {
+        last io.list_names(shard_folder(feed.path)) returned listed
+          and every name in listed { not is_shard_name(name) or ledger.switching.has(name) }
+      }
+  }
+
+  // That count is what's saved and returned.
+  claim before save_ledger(_, saved) {
+    last Ledger.settled returned ledger and identical(saved, ledger)
+  }
+
+  claim if succeeds {
+    last read_index(feed.path) returned current
+      and result.index == current
+      and last save_ledger(_, saved) returned _
+      and identical(result.ledger, saved)
   }
 
   claim never uses files except [
@@ -167,7 +263,7 @@ pub fn recover(feed: LockedFeed) -> Recovered {
   ]
 
   // Until the index is synced, a power cut could bring back the one before it.
-  claim before read_clocks() { io.sync returned _ }
+  claim before read_clocks() { io.sync(public_folder(feed.path)) returned _ }
 
   current = read_index(feed.path)
   io.sync(public_folder(feed.path))
@@ -181,7 +277,12 @@ pub fn recover(feed: LockedFeed) -> Recovered {
   // Files are removed before the ledger is saved, so that this can make room on a full disk.
   live = current.names()
   unneeded = names.filter(name => not live.has(name) and not ledger.holds(name))
-  for name in unneeded { remove_shard(feed, name) }
+  for at, name in unneeded {
+    invariant every gone in unneeded[..at] { remove_shard(name: gone) returned _ }
+
+    remove_shard(feed, name)
+  }
+
   for folder in [feed.path, public_folder(feed.path), shard_folder(feed.path)] {
     _ = file_changes.remove_temps(folder)
     io.sync(folder)

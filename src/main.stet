@@ -22,6 +22,11 @@ claim never uses files except [
 // A run takes the lock once, so no other writer can come between its reading and its publishing.
 claim before disk.lock(_) { disk.lock never called }
 
+// A switch starts from the index and the ledger that the latest recovery left.
+claim before disk.publish(_, state, _) {
+  last disk.recover returned recovered and identical(state, recovered)
+}
+
 // Publishes a product catalog as size-limited shards, and rewrites only those that change.
 data Options { command: Command }
 

@@ -9,8 +9,8 @@ import json
 import unix { Process }
 import ./grace { Clocks, Ledger }
 import ./index { Entry, Index, is_shard_name }
-import ./product { Product }
-import ./shard { Shard, name_for, products_in }
+import ./product { Product, ids_ascend }
+import ./shard { Shard, describes, file_of, name_for, products_in }
 
 pub type Problem =
   | not_a_feed(folder: Text)
@@ -35,6 +35,10 @@ fn public_folder(feed: Path) -> Path { "{feed}/public" }
 fn index_file(feed: Path) -> Path { "{feed}/public/index.json" }
 fn shard_folder(feed: Path) -> Path { "{feed}/public/shards" }
 fn shard_file(feed: Path, name: Str) -> Path { "{feed}/public/shards/{name}" }
+
+spec fn has_read(file: Path, contents: [u8]) -> Bool {
+  any io.read(path, _) returned found { path == file and found == contents }
+}
 
 spec fn has_saved(file: Path, contents: [u8]) -> Bool {
   any io.save(path, saved, is_durable) returned _ {
@@ -102,6 +106,9 @@ fn save_index(feed: LockedFeed, next: Index) {
 }
 
 pub fn read_shard(feed: Path, entry: Entry) -> List<Product> {
+  claim if succeeds { ids_ascend(result) and describes(entry, result) }
+  claim if succeeds { has_read(shard_file(feed, entry.name), file_of(result)) }
+
   file = shard_file(feed, entry.name)
   contents = io.read(file)
   products_in(contents, entry) catch damage { fail Problem.damaged(file.display(), damage.message) }
@@ -109,13 +116,23 @@ pub fn read_shard(feed: Path, entry: Entry) -> List<Product> {
 
 // The file appears whole or not at all. One that's there already is left alone, so that the time
 // and the ETag that a web server gives it stay the same.
-pub fn write_shard(feed: LockedFeed, shard: Shard) {
+pub fn write_shard(feed: LockedFeed, products: [Product]) -> Entry {
+  proved require products.size > 0 and ids_ascend(products)
   claim before io.save(path, contents, _) { path == shard_file(feed.path, name_for(contents)) }
   claim never uses files except [files.read, io.save]
 
+  // The entry describes these products, and names a file that holds just them.
+  claim if succeeds { describes(result, products) }
+  claim if succeeds {
+    named = shard_file(feed.path, result.name)
+    has_saved(named, file_of(products)) or has_read(named, file_of(products))
+  }
+
+  shard = Shard.of(products)
   file = shard_file(feed.path, shard.entry.name)
-  if io.exists(file) and io.read(file) == shard.contents { return }
-  io.save(file, shard.contents)
+  is_there = io.exists(file) and io.read(file) == shard.contents
+  if not is_there { io.save(file, shard.contents) }
+  shard.entry
 }
 
 fn read_ledger(feed: Path) -> Ledger? {

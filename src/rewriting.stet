@@ -5,7 +5,6 @@ import ./disk { LockedFeed }
 import ./index { Entry, Index, SizeLimit, is_layout }
 import ./merging { Refusal }
 import ./product { Product, ids_ascend, total_bytes }
-import ./shard { Shard, describes }
 import ./sizing
 
 // A shard of the next index.
@@ -52,11 +51,7 @@ fn Piece.write(self, feed: LockedFeed) -> Entry {
 
   match self {
     :kept(entry) => entry
-    :unwritten(products) => {
-      shard = Shard.of(products)
-      disk.write_shard(feed, shard)
-      shard.entry
-    }
+    :unwritten(products) => disk.write_shard(feed, products)
   }
 }
 

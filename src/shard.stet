@@ -21,6 +21,10 @@ data Identified is Json { id: Text }
 
 pub fn name_for(contents: [u8]) -> Text { "{codec.hex(sha256.sha256(contents))}.jsonl" }
 
+pub spec fn file_of(products: [Product]) -> [u8] {
+  products.flat_map(product => product.line.bytes + ['\n'])
+}
+
 pub spec fn describes(entry: Entry, products: [Product]) -> Bool {
   entry.products == products.size
     and products.size > 0
@@ -32,7 +36,7 @@ pub spec fn describes(entry: Entry, products: [Product]) -> Bool {
 pub fn Shard.of(products: [Product]) -> Shard {
   proved require products.size > 0 and ids_ascend(products)
   claim describes(result.entry, products)
-  claim result.contents == products.flat_map(product => product.line.bytes + ['\n'])
+  claim result.contents == file_of(products)
 
   var contents = List<u8>()
   for product in products {
@@ -51,17 +55,42 @@ pub fn Shard.of(products: [Product]) -> Shard {
   Shard { entry, contents }
 }
 
+proof fn lines_rejoin(text: [u8]) {
+  claim text.parts('\n').flat_map(line => line + ['\n']) == text + ['\n']
+  decreases text.size
+
+  (first, after) = text.cut('\n')
+  cut_is(text, '\n')
+  parts_one(first, '\n')
+  if after is some(rest) {
+    parts_join(first, '\n', rest)
+    lines_rejoin(rest)
+  }
+}
+
 // Reads a shard, and checks all that the index says of it. Otherwise a rewrite would give damaged
 // contents a new and valid name.
 pub fn products_in(contents: [u8], entry: Entry) -> List<Product> {
   claim if succeeds { entry.name == name_for(contents) }
   claim if succeeds { ids_ascend(result) and describes(entry, result) }
 
+  // The products are the file's lines, all of them, and each has the id that its line gives.
+  claim if succeeds { file_of(result) == contents }
+  claim if succeeds {
+    every product in result {
+      not product.line.has('\n') and json.means(product.line, Identified { id: product.id })
+    }
+  }
+
   if name_for(contents) != entry.name { fail Damage.wrong_contents }
   text = contents.utf8()?.strip_suffix("\n") else fail Damage.bad_line
 
+  proof lines_rejoin(text)
+
   var products = List<Product>()
   for line in text.split('\n') {
+    invariant file_of(products) + _rest.remaining().flat_map(each => each + ['\n']) == contents
+
     found = json.try_decode<Identified>(line) else fail Damage.bad_line
     if products.last() is some(previous) and previous.id >= found.id { fail Damage.out_of_order }
     products.push(Product { id: found.id, line })

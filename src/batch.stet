@@ -17,6 +17,21 @@ pub spec fn changes_ascend(changes: [Change]) -> Bool {
   }
 }
 
+pub spec fn change_to(changes: [Change], id: [u8]) -> Change? {
+  opaque
+
+  claim if result is some(found) { found.id == id and changes.has(found) }
+  claim if result is none {
+    every change in changes { change.id != id }
+  }
+
+  claim if changes_ascend(changes) {
+    every change in changes { change.id != id or result == change }
+  }
+
+  changes[try changes.find_where(change => change.id == id)]
+}
+
 // A product has to read back, and the JSON library reads 100 levels.
 const max_depth = 99
 
@@ -68,6 +83,8 @@ fn Batch.amend(edit self, id: Str, take change: VariantChange) {
 // Returns the changes in order of id.
 pub fn Batch.into_changes(take self) -> List<Change> {
   claim changes_ascend(result)
+  claim every id, action in old @actions { result.has(Change { id, action }) }
+  claim every change in result { (old @actions).get(change.id) == change.action }
 
   var changes = List<Change>()
   for id, action in take @actions { changes.push(Change { id, action }) }

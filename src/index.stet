@@ -44,6 +44,8 @@ pub spec fn is_layout(shards: [Entry], limit: Int) -> Bool {
 pub fn Index.followed_by(self, take shards: List<Entry>) -> Index {
   proved require is_layout(shards, @max_shard_bytes)
   claim result.max_shard_bytes == @max_shard_bytes and result.grace == @grace
+  claim result.shards == old shards
+  claim result.generation == @generation + if old shards == @shards { 0 } else { 1 }
 
   generation = if shards == @shards { @generation } else { @generation + 1 }
   Index { generation, max_shard_bytes: @max_shard_bytes, grace: @grace, shards }

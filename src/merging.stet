@@ -1,7 +1,7 @@
 // Applies changes to the products of one shard.
-import ./batch { Change, changes_ascend }
+import ./batch { Change, change_to, changes_ascend }
 import ./index { SizeLimit }
-import ./product { Product, ids_ascend, with_variants }
+import ./product { Product, VariantChange, ids_ascend, product_with, with_variants }
 
 pub data Refusal { id: Text, reason: Reason }
 pub type Reason = too_large(bytes: Int, limit: SizeLimit) | no_such_product | unreadable
@@ -25,12 +25,46 @@ spec fn updates_ascend(updates: [Update]) -> Bool {
   }
 }
 
+// What a change should do to a product that's published as `was`. It's none if it's refused.
+pub spec fn update_for(change: Change, was: Product?, limit: Int) -> Update? {
+  opaque
+
+  claim if result is some(update) { update.id == change.id }
+
+  no_product = Update { id: change.id, line: none }
+  line = match change.action {
+    :put(whole) => whole
+    :delete => return no_product
+    :amend(put, variants) => if put is some(base) {
+      try amended(base, variants)
+    } else if was is some(published) {
+      try amended(published.line, variants)
+    } else {
+      return if variants.any(each => each.variant is not none) { none } else { no_product }
+    }
+  }
+
+  if line.size + 1 <= limit { Update { id: change.id, line } } else { none }
+}
+
+fn amended(line: Str, variants: [VariantChange]) -> Text? {
+  with_variants(line, variants) catch _ { none }
+}
+
 fn published_line(products: [Product], id: Str) -> Text? {
+  proved require ids_ascend(products)
+  claim result == product_with(products, id)?.line
+
   found = try products.get(products.partition_point(product => product.id < id))
   if found.id == id { found.line } else { none }
 }
 
 fn accept(products: [Product], take change: Change, limit: SizeLimit) -> Update {
+  proved require ids_ascend(products)
+  spec wanted = update_for(old change, product_with(products, (old change).id), limit)
+  claim if succeeds { wanted == result } else { wanted is none }
+  claim if fails refusal { refusal.id == (old change).id }
+
   // A product that's put is refused exactly when it wouldn't fit in a shard of its own.
   claim if (old change).action is :put(line) {
     if line.size + 1 > limit { fails } else { succeeds and result.line == line }
@@ -50,8 +84,8 @@ fn accept(products: [Product], take change: Change, limit: SizeLimit) -> Update 
         fail Refusal { id, reason: :no_such_product }
       }
 
-      amended = with_variants(base, variants) catch _ { fail Refusal { id, reason: :unreadable } }
-      Product { id, line: amended }
+      changed = amended(base, variants) else fail Refusal { id, reason: :unreadable }
+      Product { id, line: changed }
     }
   }
 
@@ -69,7 +103,7 @@ pub fn screen(
   limit: SizeLimit,
   edit refusals: List<Refusal>,
 ) -> List<Update> {
-  proved require changes_ascend(changes)
+  proved require ids_ascend(products) and changes_ascend(changes)
   claim updates_ascend(result)
   claim every update in result {
     any change in old changes { change.id == update.id }
@@ -78,6 +112,25 @@ pub fn screen(
   claim every update in result {
     if update.line is some(line) { line.size < limit }
   }
+
+  // Each update is just what its change asks for, and each other change is refused.
+  claim every update in result {
+    any change in old changes {
+      update_for(change, product_with(products, change.id), limit) == update
+    }
+  }
+
+  claim every change in old changes {
+    if update_for(change, product_with(products, change.id), limit) is some(update) {
+      result.has(update)
+    }
+  }
+
+  claim refusals.map(refusal => refusal.id)
+    == (old refusals).map(refusal => refusal.id)
+      + (old changes)
+        .filter(change => update_for(change, product_with(products, change.id), limit) is none)
+        .map(change => change.id)
 
   // No change is dropped silently.
   claim result.size + refusals.size == (old changes).size + (old refusals).size

@@ -57,6 +57,21 @@ pub spec fn ids_ascend(products: [Product]) -> Bool {
   }
 }
 
+pub spec fn product_with(products: [Product], id: [u8]) -> Product? {
+  opaque
+
+  claim if result is some(found) { found.id == id and products.has(found) }
+  claim if result is none {
+    every product in products { product.id != id }
+  }
+
+  claim if ids_ascend(products) {
+    every product in products { product.id != id or result == product }
+  }
+
+  products[try products.find_where(product => product.id == id)]
+}
+
 pub spec fn total_bytes(products: [Product]) -> Int {
   products.sum(product => product.line.size + 1)
 }

@@ -1,20 +1,20 @@
-fn product_with(id: Str) -> Product { Product { id, line: json.object().put("id", id).finish() } }
+fn bare_product(id: Str) -> Product { Product { id, line: json.object().put("id", id).finish() } }
 
 test "a shard is named as sha256sum would name it" {
-  expect Shard.of([product_with("a")]).entry.name
+  expect Shard.of([bare_product("a")]).entry.name
     == "3b18c8bfa27eeb355f2f3bf7568833352c719338fa8faa213f1428cfa0fa2975.jsonl"
 }
 
 test "a shard reads back, whatever its ids" (first: Text, others: List<Text>) {
   var ids = (others + [first]).sorted()
   ids.dedup()
-  products = ids.map(id => product_with(id))
+  products = ids.map(id => bare_product(id))
   shard = Shard.of(products)
   expect products_in(shard.contents, shard.entry) == products
 }
 
 test "a changed or shortened file is noticed" {
-  shard = Shard.of([product_with("a"), product_with("b")])
+  shard = Shard.of([bare_product("a"), bare_product("b")])
   at = each(0..22)
   var changed = copy shard.contents
   changed[at] ^= 1
@@ -23,7 +23,7 @@ test "a changed or shortened file is noticed" {
 }
 
 test "a file with the right name is still checked" {
-  shard = Shard.of([product_with("a")])
+  shard = Shard.of([bare_product("a")])
   twice = shard.contents + shard.contents
   expect products_in(twice, Entry { ..shard.entry, name: name_for(twice) }) fails :out_of_order
   expect products_in("\n", Entry { ..shard.entry, name: name_for("\n") }) fails :bad_line

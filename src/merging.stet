@@ -47,6 +47,21 @@ pub spec fn update_for(change: Change, was: Product?, limit: Int) -> Update? {
   if line.size + 1 <= limit { Update { id: change.id, line } } else { none }
 }
 
+// What a product should be after a batch, where none means that there's no such product or change.
+pub spec fn product_after(was: Product?, change: Change?, limit: Int) -> Product? {
+  asked = change else return was
+  update = update_for(asked, was, limit) else return was
+  Product { id: update.id, line: try update.line }
+}
+
+pub spec fn should_refuse(was: Product?, change: Change?, limit: Int) -> Bool {
+  change is some(asked) and update_for(asked, was, limit) is none
+}
+
+pub spec fn reports(refusals: [Refusal], id: [u8]) -> Bool {
+  any refusal in refusals { refusal.id == id }
+}
+
 fn amended(line: Str, variants: [VariantChange]) -> Text? {
   with_variants(line, variants) catch _ { none }
 }
@@ -97,7 +112,7 @@ fn accept(products: [Product], take change: Change, limit: SizeLimit) -> Update 
 }
 
 // Returns the changes that can be made, and adds the others to `refusals`.
-pub fn screen(
+fn screen(
   products: [Product],
   take changes: List<Change>,
   limit: SizeLimit,
@@ -152,7 +167,7 @@ pub fn screen(
   updates
 }
 
-pub fn merge(products: [Product], take updates: List<Update>) -> List<Product> {
+fn merge(products: [Product], take updates: List<Update>) -> List<Product> {
   proved require ids_ascend(products) and updates_ascend(updates)
 
   // No product appears twice.
@@ -195,4 +210,27 @@ pub fn merge(products: [Product], take updates: List<Update>) -> List<Product> {
 
   merged.extend(products[next..])
   merged
+}
+
+// Makes the changes that can be made, and adds the others to `refusals`.
+pub fn apply(
+  products: [Product],
+  take changes: List<Change>,
+  limit: SizeLimit,
+  edit refusals: List<Refusal>,
+) -> List<Product> {
+  proved require ids_ascend(products) and changes_ascend(changes)
+  claim ids_ascend(result)
+  claim every id: Text {
+    product_with(result, id)
+      == product_after(product_with(products, id), change_to(old changes, id), limit)
+  }
+
+  claim every id: Text {
+    reports(refusals, id)
+      == (reports(old refusals, id)
+        or should_refuse(product_with(products, id), change_to(old changes, id), limit))
+  }
+
+  merge(products, screen(products, changes, limit, edit refusals))
 }

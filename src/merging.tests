@@ -29,7 +29,7 @@ test "matches a model that decides each product by itself" (rows: List<(Slot, St
   }
 
   var refusals = List<Refusal>()
-  expect merge(products, screen(products, changes, 5, edit refusals)) == expected
+  expect apply(products, changes, 5, edit refusals) == expected
   expect refusals == refused.map(id => Refusal { id, reason: :too_large(6, 5) })
 }
 
@@ -41,8 +41,7 @@ fn expect_as_modeled(batches: [List<(Id, Edit)>]) {
     for _ in 0..2 {
       var batch = Batch.new(), refusals = List<Refusal>()
       for line in sent.lines { batch.add_line(line) }
-      updates = screen(products, batch.into_changes(), model.limit, edit refusals)
-      products = merge(products, updates)
+      products = apply(products, batch.into_changes(), model.limit, edit refusals)
       expect products == plain.catalog().map((id, line) => Product { id, line })
       expect refusals.map(refusal => copy refusal.id) == sent.refused
     }

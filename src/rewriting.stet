@@ -108,10 +108,15 @@ fn route(take changes: List<Change>, shards: [Entry]) -> List<List<Change>> {
     every change in group { owns(shards, i, change.id) }
   }
 
+  // Each change is in exactly one group.
+  claim result.flat_map(group => group) == old changes
+
   var groups = List.filled(max(shards.size, 1), List<Change>()), at = 0
   for done, change in take changes {
     spec rest = (old changes)[done..]
 
+    invariant groups.flat_map(group => group) == (old changes)[..done]
+    invariant every i in at + 1..groups.size { groups[i].is_empty() }
     invariant every later in rest { at == 0 or shards[at].first_id <= later.id }
     invariant every group in groups {
       every routed in group {
@@ -160,7 +165,7 @@ fn revise(
     []
   }
 
-  merged = merging.merge(products, merging.screen(products, changes, limit, edit refusals))
+  merged = merging.apply(products, changes, limit, edit refusals)
   if shard is some(entry) and merged == products { return [:kept(entry)] }
 
   var pieces = List<Piece>()

@@ -54,12 +54,33 @@ pub spec fn product_after(was: Product?, change: Change?, limit: Int) -> Product
   Product { id: update.id, line: try update.line }
 }
 
+// Each product is as its change leaves it, or as it was if it has none or that's refused.
+pub spec fn is_outcome(now: [Product], was: [Product], changes: [Change], limit: Int) -> Bool {
+  every id: Text {
+    product_with(now, id) == product_after(product_with(was, id), change_to(changes, id), limit)
+  }
+}
+
 pub spec fn should_refuse(was: Product?, change: Change?, limit: Int) -> Bool {
   change is some(asked) and update_for(asked, was, limit) is none
 }
 
 pub spec fn reports(refusals: [Refusal], id: [u8]) -> Bool {
   any refusal in refusals { refusal.id == id }
+}
+
+// A product has been added to the refusals exactly if its change should be refused.
+pub spec fn adds_refusals(
+  now: [Refusal],
+  earlier: [Refusal],
+  products: [Product],
+  changes: [Change],
+  limit: Int,
+) -> Bool {
+  every id: Text {
+    is_refused = should_refuse(product_with(products, id), change_to(changes, id), limit)
+    reports(now, id) == (reports(earlier, id) or is_refused)
+  }
 }
 
 fn amended(line: Str, variants: [VariantChange]) -> Text? {
@@ -151,11 +172,7 @@ fn screen(
   claim result.size + refusals.size == (old changes).size + (old refusals).size
 
   var updates = List<Update>()
-  for at, change in take changes {
-    invariant every update in updates {
-      every later in (old changes)[at..] { update.id < later.id }
-    }
-
+  for change in take changes {
     update = accept(products, change, limit) catch refusal {
       refusals.push(refusal)
       continue
@@ -221,16 +238,8 @@ pub fn apply(
 ) -> List<Product> {
   proved require ids_ascend(products) and changes_ascend(changes)
   claim ids_ascend(result)
-  claim every id: Text {
-    product_with(result, id)
-      == product_after(product_with(products, id), change_to(old changes, id), limit)
-  }
-
-  claim every id: Text {
-    reports(refusals, id)
-      == (reports(old refusals, id)
-        or should_refuse(product_with(products, id), change_to(old changes, id), limit))
-  }
+  claim is_outcome(result, products, old changes, limit)
+  claim adds_refusals(refusals, old refusals, products, old changes, limit)
 
   merge(products, screen(products, changes, limit, edit refusals))
 }

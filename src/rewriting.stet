@@ -1,10 +1,14 @@
 // Turns an index and a batch into the next index. It walks the shards in order, reads only those
 // that it has to, and writes each new one as soon as its right-hand neighbor is known.
 import ./batch { Change, changes_ascend }
+import ./catalog {
+  Files, agrees_with_disk, are_intact, catalog_of, group_is_owned, is_done_before,
+  is_reported_before, owns, products_at, products_of, shard_is_owned,
+}
 import ./disk { LockedFeed }
 import ./index { Entry, Index, SizeLimit, is_layout }
-import ./merging { Refusal }
-import ./product { Product, ids_ascend, total_bytes }
+import ./merging { Refusal, adds_refusals, is_outcome }
+import ./product { Product, ids_ascend, product_with, total_bytes }
 import ./sizing
 
 // A shard of the next index.
@@ -30,6 +34,17 @@ spec fn Piece.last_id(self) -> [u8] {
     :kept(entry) => entry.last_id
     :unwritten(products) => if products.size > 0 { products[products.size - 1].id } else { "" }
   }
+}
+
+spec fn Piece.products(self, files: Files) -> [Product] {
+  match self {
+    :kept(entry) => products_of(entry, files)
+    :unwritten(products) => products
+  }
+}
+
+spec fn contents_of(pieces: [Piece], files: Files) -> [Product] {
+  pieces.flat_map(piece => piece.products(files))
 }
 
 fn Piece.bytes(self) -> Int {
@@ -65,6 +80,10 @@ spec fn Draft.is_valid(self, limit: Int) -> Bool {
     and (@written.size == 0 or @written[@written.size - 1].last_id < last.first_id())
 }
 
+spec fn Draft.products(self, files: Files) -> [Product] {
+  catalog_of(@written, files) + if @last is some(last) { last.products(files) } else { [] }
+}
+
 spec fn Draft.ends_before(self, id: [u8]) -> Bool {
   last = @last else return true
   last.last_id() < id
@@ -75,6 +94,13 @@ fn Draft.add(edit self, feed: LockedFeed, limit: SizeLimit, take piece: Piece) {
   claim if succeeds { @is_valid(limit) }
   claim if succeeds {
     @last is some(last) and last.last_id() == (old piece).last_id()
+  }
+
+  // A join loses no product, and keeps their order.
+  claim every files: Files {
+    if succeeds and agrees_with_disk(files) {
+      @products(files) == (old self).products(files) + (old piece).products(files)
+    }
   }
 
   last = @last.take() else {
@@ -90,13 +116,6 @@ fn Draft.add(edit self, feed: LockedFeed, limit: SizeLimit, take piece: Piece) {
     @written.push(last.write(feed))
     @last = piece
   }
-}
-
-// An id that's between two shards belongs to the one on its left, and an id that's before them all
-// belongs to the first.
-spec fn owns(shards: [Entry], at: Int, id: [u8]) -> Bool {
-  (not (0 < at < shards.size) or shards[at].first_id <= id)
-    and (not (0 <= at < shards.size - 1) or id < shards[at + 1].first_id)
 }
 
 // Returns the changes for each shard, or one group if there are no shards.
@@ -155,6 +174,14 @@ fn revise(
     every i in 1..result.size { result[i - 1].last_id() < result[i].first_id() }
   }
 
+  claim every files: Files {
+    was = products_at(current.shards, at, files)
+    if succeeds and agrees_with_disk(files) {
+      is_outcome(contents_of(result, files), was, old changes, current.max_shard_bytes)
+        and adds_refusals(refusals, old refusals, was, old changes, current.max_shard_bytes)
+    }
+  }
+
   shard = current.shards.get(at)
   limit = current.max_shard_bytes
   if shard is some(entry) and changes.is_empty() { return [:kept(entry)] }
@@ -169,7 +196,15 @@ fn revise(
   if shard is some(entry) and merged == products { return [:kept(entry)] }
 
   var pieces = List<Piece>()
-  for part in sizing.split(merged, limit) { pieces.push(:unwritten(part)) }
+  parts = sizing.split(merged, limit)
+  spec all_parts = parts
+  for done, part in take parts {
+    invariant every files: Files {
+      contents_of(pieces, files) == all_parts[..done].flat_map(each => each)
+    }
+
+    pieces.push(:unwritten(part))
+  }
 
   pieces
 }
@@ -183,19 +218,60 @@ pub fn rewrite(
 ) -> Index {
   proved require changes_ascend(changes)
 
+  // It keeps every untouched product, makes every change that it should, and reports the others.
+  claim every files: Files {
+    was = catalog_of(current.shards, files)
+    if succeeds and agrees_with_disk(files) and are_intact(current.shards, files) {
+      is_outcome(catalog_of(result.shards, files), was, old changes, current.max_shard_bytes)
+        and adds_refusals(refusals, old refusals, was, old changes, current.max_shard_bytes)
+    }
+  }
+
   limit = current.max_shard_bytes
   var draft = Draft {}
   groups = route(changes, current.shards)
+  spec routed = groups
   for at, group in take groups {
     // The draft is a valid layout that ends before this shard, so this one's pieces can follow it.
     invariant draft.is_valid(limit)
     invariant at > 0 or draft.last is none
     invariant at >= current.shards.size or draft.ends_before(current.shards[at].first_id)
 
+    invariant every files: Files {
+      if agrees_with_disk(files) and are_intact(current.shards, files) {
+        is_done_before(at, current, old changes, files, draft.products(files))
+          and is_reported_before(at, current, old changes, files, old refusals, refusals)
+      }
+    }
+
+    proof group_is_owned(current.shards, limit, routed, old changes, at)
+    proof shard_is_owned(current.shards, limit, at)
+
     pieces = revise(feed, current, at, group, edit refusals)
-    for piece in take pieces { draft.add(feed, limit, piece) }
+    spec (so_far, added) = (draft, pieces)
+    for done, piece in take pieces {
+      invariant every files: Files {
+        if agrees_with_disk(files) {
+          draft.products(files) == so_far.products(files) + contents_of(added[..done], files)
+        }
+      }
+
+      draft.add(feed, limit, piece)
+    }
+
+    prove every files: Files {
+      (left, right) = (so_far.products(files), contents_of(added, files))
+      every id: Text {
+        product_with(left + right, id) == (product_with(left, id) else product_with(right, id))
+      }
+    }
   }
 
+  spec whole = draft
   if draft.last is some(last) { draft.written.push(last.write(feed)) }
+  prove every files: Files {
+    if agrees_with_disk(files) { catalog_of(draft.written, files) == whole.products(files) }
+  }
+
   current.followed_by(draft.written)
 }

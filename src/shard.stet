@@ -60,12 +60,7 @@ proof fn lines_rejoin(text: [u8]) {
   decreases text.size
 
   (first, after) = text.cut('\n')
-  cut_is(text, '\n')
-  parts_one(first, '\n')
-  if after is some(rest) {
-    parts_join(first, '\n', rest)
-    lines_rejoin(rest)
-  }
+  if after is some(rest) { lines_rejoin(rest) }
 }
 
 // Reads a shard, and checks all that the index says of it. Otherwise a rewrite would give damaged

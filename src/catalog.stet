@@ -1,0 +1,145 @@
+// For claims only: the products that a partner gets from an index, and what a batch does to them.
+import ./batch { Change, change_to, changes_ascend }
+import ./disk
+import ./index { Entry, Index, is_layout }
+import ./merging { Refusal, product_after, reports, should_refuse }
+import ./product { Product, ids_ascend, product_with }
+import ./shard { describes }
+
+// The products in each shard's file, by its name. A proof can't see the disk, so a claim is made of
+// every such map that agrees with what the run has read and written.
+pub type Files = Map<Text, List<Product>>
+
+pub spec fn products_of(entry: Entry, files: Files) -> [Product] { files.get(entry.name) else [] }
+
+pub spec fn agrees_with_disk(files: Files) -> Bool {
+  (every disk.read_shard(_, entry) returned products { products == products_of(entry, files) })
+    and every disk.write_shard(_, products) returned entry { products == products_of(entry, files) }
+}
+
+pub spec fn is_intact(entry: Entry, files: Files) -> Bool {
+  ids_ascend(products_of(entry, files)) and describes(entry, products_of(entry, files))
+}
+
+pub spec fn are_intact(shards: [Entry], files: Files) -> Bool {
+  every shard in shards { is_intact(shard, files) }
+}
+
+// All the products, as a partner reads them.
+pub spec fn catalog_of(shards: [Entry], files: Files) -> [Product] {
+  shards.flat_map(shard => products_of(shard, files))
+}
+
+// An id that's between two shards belongs to the one on its left, and an id that's before them all
+// belongs to the first.
+pub spec fn owns(shards: [Entry], at: Int, id: [u8]) -> Bool {
+  (not (0 < at < shards.size) or shards[at].first_id <= id)
+    and (not (0 <= at < shards.size - 1) or id < shards[at + 1].first_id)
+}
+
+// Whether a shard before the one at this position owns the id.
+spec fn is_passed(shards: [Entry], at: Int, id: [u8]) -> Bool {
+  at > 0 and (at >= shards.size or id < shards[at].first_id)
+}
+
+// `done` has the outcome for the ids of the shards before this position, and nothing else.
+pub spec fn is_done_before(
+  at: Int,
+  current: Index,
+  changes: [Change],
+  files: Files,
+  done: [Product],
+) -> Bool {
+  every id: Text {
+    was = product_with(catalog_of(current.shards, files), id)
+    wanted = product_after(was, change_to(changes, id), current.max_shard_bytes)
+    product_with(done, id) == if is_passed(current.shards, at, id) { wanted } else { none }
+  }
+}
+
+// The refusals have been added for those ids, and for no others.
+pub spec fn is_reported_before(
+  at: Int,
+  current: Index,
+  changes: [Change],
+  files: Files,
+  earlier: [Refusal],
+  now: [Refusal],
+) -> Bool {
+  every id: Text {
+    was = product_with(catalog_of(current.shards, files), id)
+    is_refused = should_refuse(was, change_to(changes, id), current.max_shard_bytes)
+    reports(now, id) == (reports(earlier, id) or (is_passed(current.shards, at, id) and is_refused))
+  }
+}
+
+// A feed with no shards has one position, with no products.
+pub spec fn products_at(shards: [Entry], at: Int, files: Files) -> [Product] {
+  if 0 <= at < shards.size { products_of(shards[at], files) } else { [] }
+}
+
+proof fn shards_ascend(shards: [Entry], limit: Int) {
+  require is_layout(shards, limit)
+  claim every j in 0..shards.size {
+    every i in 0..j { shards[i].last_id < shards[j].first_id }
+  }
+}
+
+// An index gives no product twice.
+pub proof fn catalog_ascends(shards: [Entry], limit: Int, files: Files) {
+  require is_layout(shards, limit) and are_intact(shards, files)
+  claim ids_ascend(catalog_of(shards, files))
+  claim every product in catalog_of(shards, files) {
+    shards.size > 0 and product.id <= shards[shards.size - 1].last_id
+  }
+
+  if shards.size > 0 {
+    last = shards[shards.size - 1]
+    earlier = shards[..shards.size - 1]
+    catalog_ascends(earlier, limit, files)
+    prove catalog_of(shards, files) == catalog_of(earlier, files) + products_of(last, files)
+  }
+}
+
+// A shard has just the products whose ids it owns.
+pub proof fn shard_is_owned(shards: [Entry], limit: Int, at: Int) {
+  require is_layout(shards, limit) and 0 <= at < max(shards.size, 1)
+  claim every files: Files {
+    if are_intact(shards, files) {
+      every id: Text {
+        product_with(products_at(shards, at, files), id)
+          == if owns(shards, at, id) { product_with(catalog_of(shards, files), id) } else { none }
+      }
+    }
+  } by {
+    shards_ascend(shards, limit)
+    if are_intact(shards, files) {
+      catalog_ascends(shards, limit, files)
+      prove every shard in shards {
+        every product in products_of(shard, files) { shard.first_id <= product.id <= shard.last_id }
+      }
+    }
+  }
+}
+
+// A shard's group has just the changes whose ids it owns.
+pub proof fn group_is_owned(
+  shards: [Entry],
+  limit: Int,
+  groups: [List<Change>],
+  changes: [Change],
+  at: Int,
+) {
+  require is_layout(shards, limit) and changes_ascend(changes)
+  require groups.size == max(shards.size, 1) and 0 <= at < groups.size
+  require groups.flat_map(group => group) == changes
+  require every i, group in groups {
+    every change in group { owns(shards, i, change.id) }
+  }
+
+  claim every id: Text {
+    change_to(groups[at], id) == if owns(shards, at, id) { change_to(changes, id) } else { none }
+  }
+
+  shards_ascend(shards, limit)
+}

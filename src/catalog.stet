@@ -17,7 +17,14 @@ pub spec fn agrees_with_disk(files: Files) -> Bool {
     and every disk.write_shard(_, products) returned entry { products == products_of(entry, files) }
 }
 
-pub spec fn is_intact(entry: Entry, files: Files) -> Bool {
+// This run has saved the shard, or has found its file already there with the same contents.
+pub spec fn was_written(entry: Entry) -> Bool {
+  any disk.write_shard(_, products) returned written {
+    written == entry and ids_ascend(products) and describes(entry, products)
+  }
+}
+
+spec fn is_intact(entry: Entry, files: Files) -> Bool {
   ids_ascend(products_of(entry, files)) and describes(entry, products_of(entry, files))
 }
 

@@ -4,6 +4,7 @@ import io
 import json
 import settings
 import ./batch { Batch, Change, changes_ascend }
+import ./catalog { was_written }
 import ./disk
 import ./index { Index, SizeLimit }
 import ./merging { Refusal }
@@ -25,6 +26,21 @@ claim before disk.lock(_) { disk.lock never called }
 // A switch starts from the index and the ledger that the latest recovery left.
 claim before disk.publish(_, state, _) {
   last disk.recover returned recovered and identical(state, recovered)
+}
+
+// What's published is that index, rewritten by the batch that was read.
+claim before disk.publish(_, state, next) {
+  last read_batch returned changes
+    and last rewriting.rewrite(_, current, made_by, _) returned rewritten
+    and current == state.index
+    and made_by == changes
+    and rewritten == next
+}
+
+// Each of its shards was in the old index, or has been saved and not been swept away since.
+claim before disk.publish(_, state, next) {
+  (every shard in next.shards { state.index.shards.has(shard) or was_written(shard) })
+    and after disk.write_shard(_, _) returned _ { disk.recover never called }
 }
 
 // Publishes a product catalog as size-limited shards, and rewrites only those that change.
@@ -98,6 +114,13 @@ data Outcome { summary: Text, refusals: List<Refusal>, cleanup_problem: LogLine?
 fn update(path: Path, take changes: List<Change>) -> Outcome {
   proved require changes_ascend(changes)
 
+  // If it succeeds, the rewritten index is the published one, and no refusal is left out.
+  claim if succeeds {
+    any rewriting.rewrite(_, current, _, refusals) returned next {
+      result.refusals == refusals and (next == current or disk.publish(next: next) returned _)
+    }
+  }
+
   feed = disk.lock(path)
   state = disk.recover(feed)
   var refusals = List<Refusal>()
@@ -114,6 +137,8 @@ fn update(path: Path, take changes: List<Change>) -> Outcome {
 
 // It reads and prints without the lock, so that a slow pipe doesn't hold up other runs.
 fn apply(feed: Path, file: Path?) -> u8 {
+  claim if succeeds and result == 0 { last update returned outcome and outcome.refusals.is_empty() }
+
   changes = read_batch(file) catch e { return io.report(exit_bad_input, "shardfeed: {e}") }
   outcome = update(feed, changes)
 

@@ -2,8 +2,8 @@
 // that it has to, and writes each new one as soon as its right-hand neighbor is known.
 import ./batch { Change, changes_ascend }
 import ./catalog {
-  Files, agrees_with_disk, are_intact, catalog_of, group_is_owned, is_done_before,
-  is_reported_before, owns, products_at, products_of, shard_is_owned,
+  Files, agrees_with_disk, are_intact, catalog_ascends, catalog_of, group_is_owned, is_done_before,
+  is_reported_before, owns, products_at, products_of, shard_is_owned, was_written,
 }
 import ./disk { LockedFeed }
 import ./index { Entry, Index, SizeLimit, is_layout }
@@ -84,6 +84,8 @@ spec fn Draft.products(self, files: Files) -> [Product] {
   catalog_of(@written, files) + if @last is some(last) { last.products(files) } else { [] }
 }
 
+spec fn Draft.lists(self, entry: Entry) -> Bool { @written.has(entry) or @last == :kept(entry) }
+
 spec fn Draft.ends_before(self, id: [u8]) -> Bool {
   last = @last else return true
   last.last_id() < id
@@ -94,6 +96,12 @@ fn Draft.add(edit self, feed: LockedFeed, limit: SizeLimit, take piece: Piece) {
   claim if succeeds { @is_valid(limit) }
   claim if succeeds {
     @last is some(last) and last.last_id() == (old piece).last_id()
+  }
+
+  claim every entry: Entry {
+    if succeeds and @lists(entry) {
+      (old self).lists(entry) or old piece == :kept(entry) or was_written(entry)
+    }
   }
 
   // A join loses no product, and keeps their order.
@@ -174,6 +182,12 @@ fn revise(
     every i in 1..result.size { result[i - 1].last_id() < result[i].first_id() }
   }
 
+  claim if succeeds {
+    every piece in result {
+      if piece is :kept(entry) { current.shards.has(entry) }
+    }
+  }
+
   claim every files: Files {
     was = products_at(current.shards, at, files)
     if succeeds and agrees_with_disk(files) {
@@ -218,6 +232,22 @@ pub fn rewrite(
 ) -> Index {
   proved require changes_ascend(changes)
 
+  // It names no shard that isn't there.
+  claim if succeeds {
+    every shard in result.shards { current.shards.has(shard) or was_written(shard) }
+  }
+
+  // The new index is as intact as the old one, and gives no product twice.
+  claim every files: Files {
+    if succeeds and agrees_with_disk(files) and are_intact(current.shards, files) {
+      are_intact(result.shards, files) and ids_ascend(catalog_of(result.shards, files))
+    }
+  } by {
+    if succeeds and are_intact(result.shards, files) {
+      catalog_ascends(result.shards, current.max_shard_bytes, files)
+    }
+  }
+
   // It keeps every untouched product, makes every change that it should, and reports the others.
   claim every files: Files {
     was = catalog_of(current.shards, files)
@@ -237,6 +267,10 @@ pub fn rewrite(
     invariant at > 0 or draft.last is none
     invariant at >= current.shards.size or draft.ends_before(current.shards[at].first_id)
 
+    invariant every entry: Entry {
+      if draft.lists(entry) { current.shards.has(entry) or was_written(entry) }
+    }
+
     invariant every files: Files {
       if agrees_with_disk(files) and are_intact(current.shards, files) {
         is_done_before(at, current, old changes, files, draft.products(files))
@@ -250,6 +284,10 @@ pub fn rewrite(
     pieces = revise(feed, current, at, group, edit refusals)
     spec (so_far, added) = (draft, pieces)
     for done, piece in take pieces {
+      invariant every entry: Entry {
+        if draft.lists(entry) { current.shards.has(entry) or was_written(entry) }
+      }
+
       invariant every files: Files {
         if agrees_with_disk(files) {
           draft.products(files) == so_far.products(files) + contents_of(added[..done], files)

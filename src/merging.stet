@@ -61,6 +61,32 @@ pub spec fn is_outcome(now: [Product], was: [Product], changes: [Change], limit:
   }
 }
 
+// What mustn't happen to a store, whatever `update_for` says.
+pub proof fn does_no_harm(now: [Product], was: [Product], changes: [Change], limit: Int) {
+  require ids_ascend(now) and ids_ascend(was) and is_outcome(now, was, changes, limit)
+
+  // A product only goes off sale if the batch deletes it.
+  claim every product in was {
+    product_with(now, product.id) is not none
+      or changes.has(Change { id: product.id, action: :delete })
+  }
+
+  // A product only changes or appears if the batch names it.
+  claim every product in now {
+    was.has(product) or change_to(changes, product.id) is not none
+  }
+
+  // A deleted product never stays, and one that's put and fits is never left out.
+  claim if changes_ascend(changes) {
+    every change in changes {
+      (change.action is not :delete or product_with(now, change.id) is none)
+        and if change.action is :put(line) and line.size < limit {
+          now.has(Product { id: change.id, line })
+        }
+    }
+  }
+}
+
 pub spec fn should_refuse(was: Product?, change: Change?, limit: Int) -> Bool {
   change is some(asked) and update_for(asked, was, limit) is none
 }

@@ -311,5 +311,7 @@ pub fn rewrite(
     if agrees_with_disk(files) { catalog_of(draft.written, files) == whole.products(files) }
   }
 
+  // Without this step, the proof takes a long search.
+  prove is_layout(draft.written, limit) by { cases whole.last }
   current.followed_by(draft.written)
 }

@@ -63,24 +63,44 @@ less memory, load a catalog in several batches.
 
 ## What's proved, and what isn't
 Proved, for every input:
+- **Each product exactly once.** A new index gives every product that the batch didn't touch, every
+  accepted change and nothing else, with no id twice, however its shards were split and joined. A
+  product only disappears if the batch deletes it. One whose change is refused stays as it was, and
+  the exit code isn't 0.
 - In every index, the shards' sizes are within the limit and their ranges of ids don't overlap. A
-  new shard has no id twice, and its entry gives its true size and range.
+  new shard's entry gives its true size and range. Splitting only happens over the limit.
 - A product that's put whole is refused exactly when it wouldn't fit in a shard by itself.
-- Merging accepted changes into a shard gives the new versions and the untouched products, and
-  nothing else. Splitting keeps each product once and whole, and only happens over the limit.
-- The function that writes shards saves each under the SHA-256 of its contents.
-- The shards that a switch retires are recorded before it. Their grace periods are counted down in
-  full, and setting the date or rebooting can't make the count run fast. Reading the clocks and
-  the saved record for that count is only tested.
-- Recovery never removes a shard that's in the index, or that's recorded as having grace left.
+- The function that writes shards saves each under the SHA-256 of its contents. The products that
+  are read from a shard are all the lines of its file.
+- Before a switch, each shard of the new index was in the old one, or this run has saved it or found
+  it there with the same contents.
+- The shards that a switch adds or retires are recorded before it. Recovery syncs the index's
+  folder, reads the clocks, and counts each grace period down in full from the saved record. Setting
+  the date or rebooting can't make the count run fast.
+- Recovery never removes a shard that's in the index, or that's recorded as having grace left. If it
+  succeeds, it has removed every other shard that it found.
+- Writing a shard, switching the index and recovering all need the feed's exclusive lock, which the
+  compiler checks. A run takes it only once.
+
+Where the proofs stop:
+- The first one begins once the batch has been read into one change for each product. It supposes
+  that the old index's shards are as it describes them, and proves the same of the new index. It
+  also supposes that a name always stands for the same products. That takes a hash with no
+  collisions, and a product's JSON that is one line and has its id, which is only tested.
+- When a product's variants change, it's proved to get the line that `with_variants` returns, if
+  that fits. Whether that's the right line is only tested.
+- They're about the file calls that one run makes, and not about what a crash leaves on the disk.
 
 Checked at run time: each index that's read is checked for sizes and overlaps, and each shard that's
 read for its hash, its order and its entry.
 
 Only tested:
-- That the steps together lose no product or change, join small neighbors and leave other shards
-  alone. Generated batches are compared with a plain map.
-- Reading and writing JSON, and changes to single variants.
+- Reading and writing JSON, several changes to one product in a batch, changes to single variants,
+  and that ids are ordered byte by byte. Generated batches are compared with a plain model, and so
+  is every run of up to four changes to one product, from seven samples.
+- That small neighbors are joined, and other shards are left alone.
 - That a batch is all or nothing, that grace periods hold and that recovery leaves nothing behind,
   through kills, power cuts, stalls, disk errors and overlapping runs. These are simulated at each
   file operation, and the built program is also killed at random while a partner reads.
+- That grace holds over a long history. Each simulated one has 150 random events: batches, waits,
+  crashes, reboots and changes of date. After each, a partner fetches every index that's in grace.

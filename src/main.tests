@@ -1,5 +1,7 @@
 // These tests run the real main on a simulated machine.
+import io
 import random
+import sim
 import tasks
 import unix { Process }
 import server/scenarios {
@@ -337,6 +339,34 @@ test "four batches at once lose nothing" with scenarios {
     outcomes = simulate(only: [], () => tasks.map_index(4, number => send([put("{number}", 60)])))
     expect outcomes.all(outcome => outcome.exit_code == 0)
     expect fetch_catalog(fetch_index()).keys() == ["0", "1", "2", "3"]
+  })
+}
+
+// Builds another feed, as its owner would to change the size limit.
+fn prepare_replacement() {
+  expect run_command("init new --max-shard-size 1000").exit_code == 0
+  expect run_command("apply new -", input: put("z", 500)).exit_code == 0
+}
+
+fn replace_feed() {
+  main_host().run_function(() => {
+    io.rename("feed", "old")
+    io.rename("new", "feed")
+  })
+}
+
+test "a batch doesn't damage a feed that takes the place of its own" with scenarios {
+  with_feed(() => {
+    prepare_batch()
+    prepare_replacement()
+    _ = sim.pause_at_file_operation(
+      60,
+      1m,
+      () => run_command("apply feed batch"),
+      _ => { replace_feed() },
+    )
+
+    expect fetch_catalog(fetch_index()).keys() == ["z"]
   })
 }
 

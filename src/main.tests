@@ -1,4 +1,5 @@
 // These tests run the real main on a simulated machine.
+import file_details
 import io
 import random
 import sim
@@ -367,6 +368,56 @@ test "a batch doesn't damage a feed that takes the place of its own" with scenar
     )
 
     expect fetch_catalog(fetch_index()).keys() == ["z"]
+  })
+}
+
+type Replacement = moved | linked
+
+// Afterward, the first feed is at "old", and "feed" leads to the new one.
+fn replace_feed_by(way: Replacement) {
+  match way {
+    :moved => replace_feed()
+    :linked => main_host().run_function(() => {
+      io.remove("feed")
+      file_details.make_symlink("new", "feed")
+    })
+  }
+}
+
+fn ids_in(feed: Str) -> Text {
+  outcome = run_command("cat {feed}")
+  expect outcome.exit_code == 0
+  outcome.stdout.lines().map(line => json.parse(line).at("id").text()).join("")
+}
+
+test "a run acts wholly on one feed, whenever another takes its place" with scenarios {
+  set_time_limit(120s)
+  with_feed(() => {
+    prepare_batch()
+    prepare_replacement()
+    way = each(Replacement.all)
+    if way is :linked {
+      main_host().run_function(() => {
+        io.rename("feed", "old")
+        file_details.make_symlink("old", "feed")
+      })
+    }
+
+    // Each command comes with the ids that it leaves in the two feeds, by acting on either.
+    (command, outcomes): (Str, List<Text>) =
+      each(("apply feed batch", ["acdeg z", "aceg degz"]), ("recover feed", ["aceg z"]))
+    operation = each(1..=most_operations)
+    (outcome, replaced) = sim.pause_at_file_operation(
+      operation,
+      1m,
+      () => run_command(command),
+      _ => replace_feed_by(way),
+    )
+
+    if operation == most_operations { expect replaced is none }  // So no operation was left out.
+    if replaced is none { replace_feed_by(way) }
+    expect outcomes.has("{ids_in("old")} {ids_in("feed")}")
+    expect outcome.exit_code == 0
   })
 }
 

@@ -18,6 +18,7 @@
 5. A shard that a batch doesn't change keeps its name, unless it's joined to a small neighbor.
 6. A run publishes all that it accepted or nothing, whatever crashes and whatever else is running.
 7. Recovery leaves no shard behind that no partner can need.
+8. A run only changes the feed that it locked, even if another takes its place meanwhile.
 
 ## Other rules
 - `init` fixes the size limit and the grace period. Run again, it does nothing if they're the same,
@@ -42,4 +43,5 @@
   damaged, `apply` and `recover` fail until someone deletes it.
 - A batch fails if it needs a shard that's damaged or missing. Any copy with that name will mend it.
 - Recovery leaves a file alone unless it's named like a shard or like one of its temporary files.
-- New files follow the umask, and a link in the feed's folder can't lead out of it.
+- New files follow the umask. `public` and `shards` may be links, but not out of the feed's folder.
+  The index, the ledger and a shard can't be links.

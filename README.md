@@ -56,6 +56,10 @@ A shard has a line of JSON for each product, in order of id. It's named after it
 be cached forever. Serve the index with `Cache-Control: no-store`, since the time that it spends in
 a cache comes out of the grace period.
 
+To replace a feed, such as with one that has another size limit, move or link the new folder into its
+place. A run that's under way finishes in the old one, and the new one doesn't get its batch. Hold
+the lock while you copy a feed, as `flock feed COMMAND` does, and writers will wait.
+
 ## Size and speed
 A run holds its batch, the index and a few shards in memory. With three million products (an 855 MB
 batch), the first load took 15 s and 2 GB, and deleting one product took 0.06 s and 23 MB. To use

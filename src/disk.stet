@@ -29,134 +29,170 @@ pub Problem is Shown {
   }
 }
 
-fn lock_folder(feed: Path) -> Path { "{feed}/" }
-fn ledger_file(feed: Path) -> Path { "{feed}/retired.json" }
+const ledger_file = "retired.json"
+const index_file = "index.json"
+
 fn public_folder(feed: Path) -> Path { "{feed}/public" }
-fn index_file(feed: Path) -> Path { "{feed}/public/index.json" }
 fn shard_folder(feed: Path) -> Path { "{feed}/public/shards" }
-fn shard_file(feed: Path, name: Str) -> Path { "{feed}/public/shards/{name}" }
 
-spec fn has_read(file: Path, contents: [u8]) -> Bool {
-  any io.read(path, _) returned found { path == file and found == contents }
-}
-
-spec fn has_saved(file: Path, contents: [u8]) -> Bool {
-  any io.save(path, saved, is_durable) returned _ {
-    path == file and saved == contents and is_durable
+spec fn has_read(folder: io.Folder, file: [u8], contents: [u8]) -> Bool {
+  any io.Folder.read(place, name, _) returned found {
+    place == folder and name == file and found == contents
   }
 }
+
+spec fn has_saved(folder: io.Folder, file: [u8], contents: [u8]) -> Bool {
+  any io.Folder.save(place, name, saved, _, is_durable) returned _ {
+    place == folder and name == file and saved == contents and is_durable
+  }
+}
+
+// What partners see of a feed. Its folders are held open, since the path may come to lead to
+// another feed at any moment, by a move or a link.
+pub type Feed { path: Path, public: io.Folder, shards: io.Folder }
 
 // A feed that no other run can write until this is dropped. Whatever changes a file takes one.
-pub type LockedFeed { pub readonly path: Path, lock: io.Lock }
+pub type LockedFeed { pub readonly served: Feed, top: io.Folder, lock: io.Lock }
+
+pub fn open(path: Path) -> Feed {
+  public = io.Folder.open_to_read(public_folder(path)) catch io.Error { reason: :missing, .. } {
+    fail Problem.not_a_feed(path.display())
+  }
+
+  Feed { path, public, shards: io.Folder.open_to_read(shard_folder(path)) }
+}
+
+fn leads_to(path: Path, folder: io.Folder) -> Bool {
+  io.stat(path) is some(found) and folder.stat() is some(held) and found.is_same_file(held)
+}
 
 // Waits for other writers. It's an flock, so the kernel releases it however the run ends.
-pub fn lock(feed: Path) -> LockedFeed {
+pub fn lock(path: Path) -> LockedFeed {
   claim if succeeds {
-    result.path == feed
-      and any io.lock(path, _, is_shared) returned _ { path == lock_folder(feed) and not is_shared }
+    any io.Folder.lock(folder, _, is_shared) returned _ { folder == result.top and not is_shared }
   }
 
-  held = io.lock(lock_folder(feed)) catch io.Error { reason: :missing, .. } {
-    fail Problem.not_a_feed(feed.display())
+  claim if succeeds {
+    leads_to(path, result.top) returned true
+      and leads_to(public_folder(path), result.served.public) returned true
   }
 
-  LockedFeed { path: feed, lock: held }
+  loop {
+    (top, held, public) = {
+      top = io.Folder.open_to_edit(path)
+      held = top.lock()
+      (top, held, io.Folder.open_to_edit(public_folder(path)))
+    } catch io.Error { reason: :missing, .. } {
+      fail Problem.not_a_feed(path.display())
+    }
+
+    shards = io.Folder.open_to_edit(shard_folder(path))
+
+    // If the feed was replaced meanwhile, these may be the folders of two different ones.
+    if leads_to(path, top) and leads_to(public_folder(path), public) {
+      return LockedFeed { served: Feed { path, public, shards }, top, lock: held }
+    }
+  }
 }
 
 // Starts a feed with an empty index. It's safe to repeat, and then changes nothing.
-pub fn create(feed: Path, empty: Index) {
+pub fn create(path: Path, empty: Index) {
   // Each level is made by itself, so that it's synced even if a killed run had already made it.
-  io.make_folders(feed)
-  locked = lock(feed)
-  io.make_folders(public_folder(feed))
-  io.make_folders(shard_folder(feed))
+  for folder in [path, public_folder(path), shard_folder(path)] { io.make_folders(folder) }
+  feed = lock(path)
 
-  if io.exists(index_file(feed)) {
-    found = read_index(feed)
+  if feed.served.public.exists(index_file) {
+    found = read_index(feed.served)
     if found.max_shard_bytes != empty.max_shard_bytes or found.grace != empty.grace {
-      fail Problem.other_settings(feed.display())
+      fail Problem.other_settings(path.display())
     }
 
-    return io.sync(public_folder(feed))
+    return feed.served.public.sync()
   }
 
   // An empty index would tell partners that every product is gone.
-  if not io.list_names(shard_folder(feed)).is_empty() { fail Problem.lost_index(feed.display()) }
-  save_index(locked, empty)
+  if not feed.served.shards.list_names().is_empty() { fail Problem.lost_index(path.display()) }
+  save_index(feed, empty)
 }
 
-pub fn read_index(feed: Path) -> Index {
+pub fn read_index(feed: Feed) -> Index {
   claim if succeeds {
-    last io.read(index_file(feed)) returned contents
+    last io.Folder.read(feed.public, index_file) returned contents
       and result == json.decode_saved<Index>(contents)
   }
 
-  file = index_file(feed)
-  saved = io.read(file) catch io.Error { reason: :missing, .. } {
-    fail Problem.not_a_feed(feed.display())
+  saved = feed.public.read(index_file) catch io.Error { reason: :missing, .. } {
+    fail Problem.not_a_feed(feed.path.display())
   }
 
-  json.decode_saved<Index>(saved) catch e { fail Problem.damaged(file.display(), "{e}") }
+  json.decode_saved<Index>(saved) catch e {
+    fail Problem.damaged(feed.public.name_of(index_file), "{e}")
+  }
 }
 
 fn save_index(feed: LockedFeed, next: Index) {
-  claim if succeeds { has_saved(index_file(feed.path), json.encode(next) + "\n") }
+  claim if succeeds {
+    has_saved(feed.served.public, index_file, json.encode(next) + "\n")
+  }
 
-  io.save(index_file(feed.path), json.encode(next) + "\n")
+  feed.served.public.save(index_file, json.encode(next) + "\n")
 }
 
-pub fn read_shard(feed: Path, entry: Entry) -> List<Product> {
+pub fn read_shard(feed: Feed, entry: Entry) -> List<Product> {
   claim if succeeds { ids_ascend(result) and describes(entry, result) }
-  claim if succeeds { has_read(shard_file(feed, entry.name), file_of(result)) }
+  claim if succeeds { has_read(feed.shards, entry.name, file_of(result)) }
 
-  file = shard_file(feed, entry.name)
-  contents = io.read(file)
-  products_in(contents, entry) catch damage { fail Problem.damaged(file.display(), damage.message) }
+  contents = feed.shards.read(entry.name)
+  products_in(contents, entry) catch damage {
+    fail Problem.damaged(feed.shards.name_of(entry.name), damage.message)
+  }
 }
 
 // The file appears whole or not at all. One that's there already is left alone, so that the time
 // and the ETag that a web server gives it stay the same.
 pub fn write_shard(feed: LockedFeed, products: [Product]) -> Entry {
   proved require products.size > 0 and ids_ascend(products)
-  claim before io.save(path, contents, _) { path == shard_file(feed.path, name_for(contents)) }
-  claim never uses files except [files.read, io.save]
+  claim before io.Folder.save(folder, name, contents, _, _) {
+    folder == feed.served.shards and name == name_for(contents)
+  }
+
+  claim never uses files except [files.read, io.Folder.save]
 
   // The entry describes these products, and names a file that holds just them.
   claim if succeeds { describes(result, products) }
   claim if succeeds {
-    named = shard_file(feed.path, result.name)
-    has_saved(named, file_of(products)) or has_read(named, file_of(products))
+    has_saved(feed.served.shards, result.name, file_of(products))
+      or has_read(feed.served.shards, result.name, file_of(products))
   }
 
   shard = Shard.of(products)
-  file = shard_file(feed.path, shard.entry.name)
-  is_there = io.exists(file) and io.read(file) == shard.contents
-  if not is_there { io.save(file, shard.contents) }
+  folder = feed.served.shards
+  is_there = folder.exists(shard.entry.name) and folder.read(shard.entry.name) == shard.contents
+  if not is_there { folder.save(shard.entry.name, shard.contents) }
   shard.entry
 }
 
-fn read_ledger(feed: Path) -> Ledger? {
+fn read_ledger(feed: LockedFeed) -> Ledger? {
   claim if succeeds and result is some(ledger) {
-    last io.read(ledger_file(feed)) returned contents
+    last io.Folder.read(feed.top, ledger_file) returned contents
       and identical(ledger, json.decode_saved<Ledger>(contents))
   }
 
   // A ledger that's damaged or can't be read isn't taken for a missing one.
   claim if succeeds and result is none {
-    io.read(ledger_file(feed)) failed io.Error { reason: :missing, .. }
+    io.Folder.read(feed.top, ledger_file) failed io.Error { reason: :missing, .. }
   }
 
-  file = ledger_file(feed)
-  saved = io.read(file) catch io.Error { reason: :missing, .. } { return none }
-  json.decode_saved<Ledger>(saved) catch e { fail Problem.damaged(file.display(), "{e}") }
+  saved = feed.top.read(ledger_file) catch io.Error { reason: :missing, .. } { return none }
+  json.decode_saved<Ledger>(saved) catch e {
+    fail Problem.damaged(feed.top.name_of(ledger_file), "{e}")
+  }
 }
 
 fn save_ledger(feed: LockedFeed, ledger: Ledger) {
-  claim if succeeds {
-    has_saved(ledger_file(feed.path), json.encode(ledger) + "\n")
-  }
+  claim if succeeds { has_saved(feed.top, ledger_file, json.encode(ledger) + "\n") }
 
-  io.save(ledger_file(feed.path), json.encode(ledger) + "\n")
+  feed.top.save(ledger_file, json.encode(ledger) + "\n")
 }
 
 // Switches partners to the next index, by one rename. The caller has to call `recover` afterward,
@@ -164,7 +200,7 @@ fn save_ledger(feed: LockedFeed, ledger: Ledger) {
 pub fn publish(feed: LockedFeed, state: Recovered, next: Index) {
   claim before save_index(_, published) { published == next }
   claim if succeeds { save_index returned _ }
-  claim never uses files except [io.sync, save_ledger, save_index]
+  claim never uses files except [io.Folder.sync, save_ledger, save_index]
 
   // The ledger is saved first, or a crash would make the shards of one of the two indexes look as
   // if never published.
@@ -186,10 +222,10 @@ pub fn publish(feed: LockedFeed, state: Recovered, next: Index) {
   }
 
   // A power cut can't keep the index and lose the name of one of its shards.
-  claim before save_index(_, _) { io.sync(shard_folder(feed.path)) returned _ }
+  claim before save_index(_, _) { io.Folder.sync(feed.served.shards, "") returned _ }
 
   // A shard that was found there may be from a run that was killed.
-  io.sync(shard_folder(feed.path))
+  feed.served.shards.sync()
   save_ledger(feed, state.ledger.before_switch(state.index, next))
   save_index(feed, next)
 }
@@ -203,11 +239,11 @@ fn read_clocks() -> Clocks {
 }
 
 fn remove_shard(feed: LockedFeed, name: Str) {
-  claim before io.remove(path, _) { path == shard_file(feed.path, name) }
-  claim if succeeds { io.remove returned _ }
-  claim never uses files except [io.remove]
+  claim before io.Folder.remove(folder, file, _) { folder == feed.served.shards and file == name }
+  claim if succeeds { io.Folder.remove returned _ }
+  claim never uses files except [io.Folder.remove]
 
-  io.remove(shard_file(feed.path, name), durable: false)
+  feed.served.shards.remove(name, durable: false)
 }
 
 // A feed as recovery left it.
@@ -222,7 +258,7 @@ pub type Recovered {
 pub fn recover(feed: LockedFeed) -> Recovered {
   // It never removes a shard that the index names, or one that has any grace left.
   claim before remove_shard(_, name) {
-    last read_index(feed.path) returned current and not current.lists(name)
+    last read_index(feed.served) returned current and not current.lists(name)
   }
 
   claim before remove_shard(_, name) {
@@ -231,7 +267,7 @@ pub fn recover(feed: LockedFeed) -> Recovered {
 
   // It removes every other shard that it finds.
   claim if succeeds {
-    last io.list_names(shard_folder(feed.path)) returned found and every name in found {
+    last io.Folder.list_names(feed.served.shards, "") returned found and every name in found {
       not is_shard_name(name)
         or result.index.lists(name)
         or result.ledger.holds(name)
@@ -242,7 +278,7 @@ pub fn recover(feed: LockedFeed) -> Recovered {
   // Grace is counted once, by the index and the clocks that were just read.
   claim Ledger.settled.calls.size <= 1
   claim before Ledger.settled(_, current, now) {
-    last read_index(feed.path) returned found
+    last read_index(feed.served) returned found
       and found == current
       and last read_clocks returned clocks
       and clocks == now
@@ -250,11 +286,11 @@ pub fn recover(feed: LockedFeed) -> Recovered {
 
   // It's counted from the saved ledger. If there's none, every shard starts a new period.
   claim before Ledger.settled(ledger, _, _) {
-    last read_ledger(feed.path) returned found
+    last read_ledger(feed) returned found
       and if found is some(saved) {
         identical(ledger, saved)
       } else {
-        last io.list_names(shard_folder(feed.path)) returned listed
+        last io.Folder.list_names(feed.served.shards, "") returned listed
           and every name in listed { not is_shard_name(name) or ledger.switching.has(name) }
       }
   }
@@ -265,7 +301,7 @@ pub fn recover(feed: LockedFeed) -> Recovered {
   }
 
   claim if succeeds {
-    last read_index(feed.path) returned current
+    last read_index(feed.served) returned current
       and result.index == current
       and last save_ledger(_, saved) returned _
       and identical(result.ledger, saved)
@@ -273,22 +309,22 @@ pub fn recover(feed: LockedFeed) -> Recovered {
 
   claim never uses files except [
     files.read,
-    io.sync,
+    io.Folder.sync,
     remove_shard,
     file_changes.remove_temps,
     save_ledger,
   ]
 
   // Until the index is synced, a power cut could bring back the one before it.
-  claim before read_clocks() { io.sync(public_folder(feed.path)) returned _ }
+  claim before read_clocks() { io.Folder.sync(feed.served.public, "") returned _ }
 
-  current = read_index(feed.path)
-  io.sync(public_folder(feed.path))
+  current = read_index(feed.served)
+  feed.served.public.sync()
   now = read_clocks()
 
   // With no ledger, any shard may have been retired just now.
-  names = io.list_names(shard_folder(feed.path)).filter(name => is_shard_name(name))
-  saved = read_ledger(feed.path)
+  names = feed.served.shards.list_names().filter(name => is_shard_name(name))
+  saved = read_ledger(feed)
   ledger = (saved else Ledger { switching: Set.of(names), as_of: now }).settled(current, now)
 
   // Files are removed before the ledger is saved, so that this can make room on a full disk.
@@ -300,11 +336,15 @@ pub fn recover(feed: LockedFeed) -> Recovered {
     remove_shard(feed, name)
   }
 
-  for folder in [feed.path, public_folder(feed.path), shard_folder(feed.path)] {
+  // This alone goes by path. It's safe in any feed, since it spares a file that's being saved.
+  path = feed.served.path
+  for folder in [path, public_folder(path), shard_folder(path)] {
     _ = file_changes.remove_temps(folder)
-    io.sync(folder)
   }
 
+  feed.top.sync()
+  feed.served.public.sync()
+  feed.served.shards.sync()
   save_ledger(feed, ledger)
   Recovered { index: current, ledger, removed: unneeded.size }
 }

@@ -162,9 +162,10 @@ fn recover(feed: Path) -> u8 {
 }
 
 // Like a partner, it takes no lock, and relies on the grace period.
-fn cat(feed: Path) -> u8 {
+fn cat(path: Path) -> u8 {
   claim never uses files except [files.read]
 
+  feed = disk.open(path)
   for entry in disk.read_index(feed).shards {
     for product in disk.read_shard(feed, entry) { Console.print(product.line) }
   }
@@ -173,9 +174,10 @@ fn cat(feed: Path) -> u8 {
 }
 
 // It reports every bad shard, and not just the first.
-fn verify(feed: Path) -> u8 {
+fn verify(path: Path) -> u8 {
   claim never uses files except [files.read]
 
+  feed = disk.open(path)
   current = disk.read_index(feed)
   var exit_code: u8 = 0
   for entry in current.shards {

@@ -371,7 +371,7 @@ test "a batch doesn't damage a feed that takes the place of its own" with scenar
   })
 }
 
-type Replacement = moved | linked
+type Replacement = moved | linked | public_moved
 
 // Afterward, the first feed is at "old", and "feed" leads to the new one.
 fn replace_feed_by(way: Replacement) {
@@ -380,6 +380,11 @@ fn replace_feed_by(way: Replacement) {
     :linked => main_host().run_function(() => {
       io.remove("feed")
       file_details.make_symlink("new", "feed")
+    })
+    :public_moved => main_host().run_function(() => {
+      io.make_folders("old")
+      io.rename("feed/public", "old/public")
+      io.rename("new/public", "feed/public")
     })
   }
 }
@@ -418,6 +423,21 @@ test "a run acts wholly on one feed, whenever another takes its place" with scen
     if replaced is none { replace_feed_by(way) }
     expect outcomes.has("{ids_in("old")} {ids_in("feed")}")
     expect outcome.exit_code == 0
+  })
+}
+
+test "the public folder and the shards' may be links within the feed" with scenarios {
+  with_feed(() => {
+    main_host().run_function(() => {
+      io.rename("feed/public/shards", "feed/store")
+      io.rename("feed/public", "feed/www")
+      file_details.make_symlink("www", "feed/public")
+      file_details.make_symlink("../store", "feed/www/shards")
+    })
+
+    prepare_batch()
+    expect run_command("apply feed batch").exit_code == 0
+    expect ids_in("feed") == "acdeg"
   })
 }
 

@@ -56,7 +56,7 @@ fn Piece.bytes(self) -> Int {
 
 fn Piece.into_products(take self, feed: LockedFeed) -> List<Product> {
   match take self {
-    :kept(entry) => disk.read_shard(feed.path, entry)
+    :kept(entry) => disk.read_shard(feed.served, entry)
     :unwritten(products) => products
   }
 }
@@ -201,7 +201,7 @@ fn revise(
   if shard is some(entry) and changes.is_empty() { return [:kept(entry)] }
 
   products: List<Product> = if shard is some(entry) {
-    disk.read_shard(feed.path, entry)
+    disk.read_shard(feed.served, entry)
   } else {
     []
   }

@@ -18,7 +18,9 @@ fn Index.after(self, take changes: List<Change>) -> Index {
 
 // The ids in each shard's file, as in "ab cd".
 fn Index.layout(self) -> Text {
-  @shards.map(entry => disk.read_shard("feed", entry).map(product => product.id).join("")).join(" ")
+  @shards
+    .map(entry => disk.read_shard(disk.open("feed"), entry).map(product => product.id).join(""))
+    .join(" ")
 }
 
 // Three shards of 60 bytes, under a limit of 100.

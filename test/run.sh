@@ -28,3 +28,14 @@ code=0
 flock feed timeout 1 "$PROGRAM" apply feed red.jsonl || code=$?
 expect_equal "$code" 124
 expect_equal "$(flock feed "$PROGRAM" cat feed)" '{"id":"mug","variants":[{"sku":"blue"}]}'
+
+# If the feed is moved under its lock, a writer that was waiting follows it.
+exec 9< feed
+flock 9
+"$PROGRAM" apply feed red.jsonl 9<&- &
+sleep 1
+cp -a feed copy && mv feed old && mv copy feed
+exec 9<&-
+wait $!
+expect_equal "$("$PROGRAM" cat feed)" '{"id":"mug","variants":[{"sku":"red"}]}'
+expect_equal "$("$PROGRAM" cat old)" '{"id":"mug","variants":[{"sku":"blue"}]}'

@@ -57,6 +57,14 @@ test "init doesn't empty a feed that has lost its index" with scenarios {
   })
 }
 
+test "init isn't stopped by the web server's own files among the shards" with scenarios {
+  with_tool(() => {
+    write_file("feed/public/shards/.htaccess", "")
+    expect run_command("init feed") == CommandResult {}
+    expect files_in("feed/public/shards") == [".htaccess"]
+  })
+}
+
 test "an interrupted init can be run again" with scenarios {
   with_tool(() => check_all_or_nothing("init feed"))
 }

@@ -97,6 +97,20 @@ pub fn lock(path: Path) -> LockedFeed {
 
 // Starts a feed with an empty index. It's safe to repeat, and then changes nothing.
 pub fn create(path: Path, empty: Index) {
+  // It never replaces an index, or writes an empty one where there are shards.
+  claim before save_index(feed, _) {
+    last io.Folder.exists(feed.served.public, index_file) returned false
+      and last io.Folder.list_names(feed.served.shards, "") returned names
+      and every name in names { not is_shard_name(name) }
+  }
+
+  // It only says that an index is lost if it has found a shard.
+  claim if fails Problem.lost_index(_) {
+    last io.Folder.list_names returned names and any name in names { is_shard_name(name) }
+  }
+
+  claim never uses files except [files.read, io.make_folders, io.Folder.sync, lock, save_index]
+
   // Each level is made by itself, so that it's synced even if a killed run had already made it.
   for folder in [path, public_folder(path), shard_folder(path)] { io.make_folders(folder) }
   feed = lock(path)

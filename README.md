@@ -83,6 +83,7 @@ Proved, for every input:
   the date or rebooting can't make the count run fast.
 - Recovery never removes a shard that's in the index, or that's recorded as having grace left. If it
   succeeds, it has removed every other shard that it found.
+- `init` never replaces an index, or writes an empty one where it finds shards.
 - Writing a shard, switching the index and recovering all need the feed's exclusive lock, which the
   compiler checks. A run takes it only once.
 

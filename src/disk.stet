@@ -125,7 +125,8 @@ pub fn create(path: Path, empty: Index) {
   }
 
   // An empty index would tell partners that every product is gone.
-  if not feed.served.shards.list_names().is_empty() { fail Problem.lost_index(path.display()) }
+  has_shards = feed.served.shards.list_names().any(name => is_shard_name(name))
+  if has_shards { fail Problem.lost_index(path.display()) }
   save_index(feed, empty)
 }
 

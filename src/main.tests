@@ -50,8 +50,9 @@ test "init refuses settings that make no sense" with scenarios {
 }
 
 test "init doesn't empty a feed that has lost its index" with scenarios {
-  with_tool(() => {
-    write_file("feed/public/shards/a.jsonl", "")
+  with_feed(() => {
+    _ = send([put("a", 50)])
+    remove_file("feed/public/index.json")
     expect run_command("init feed")
       == CommandResult { exit_code: 3, stderr: "shardfeed: \"feed\" has shards but no index\n" }
   })

@@ -72,7 +72,8 @@ Proved, for every input:
   product only disappears if the batch deletes it. One whose change is refused stays as it was, and
   the exit code isn't 0.
 - In every index, the shards' sizes are within the limit and their ranges of ids don't overlap. A
-  new shard's entry gives its true size and range. Splitting only happens over the limit.
+  new shard's entry gives its true size and range. Splitting only happens over the limit. A batch
+  never changes the limit or the grace period.
 - A product that's put whole is refused exactly when it wouldn't fit in a shard by itself.
 - The function that writes shards saves each under the SHA-256 of its contents. The products that
   are read from a shard are all the lines of its file.
@@ -95,6 +96,7 @@ Where the proofs stop:
 - When a product's variants change, it's proved to get the line that `with_variants` returns, if
   that fits. Whether that's the right line is only tested.
 - They're about the file calls that one run makes, and not about what a crash leaves on the disk.
+- That a name is a SHA-256, and which files count as shards, is only tested.
 
 Checked at run time: each index that's read is checked for sizes and overlaps, and each shard that's
 read for its hash, its order and its entry.
@@ -107,5 +109,6 @@ Only tested:
 - That a batch is all or nothing, that grace periods hold and that recovery leaves nothing behind,
   through kills, power cuts, stalls, disk errors and overlapping runs. These are simulated at each
   file operation, and the built program is also killed at random while a partner reads.
+- That a run stays in one feed when another takes its place. This is tried at each file operation.
 - That grace holds over a long history. Each simulated one has 150 random events: batches, waits,
   crashes, reboots and changes of date. After each, a partner fetches every index that's in grace.

@@ -277,7 +277,7 @@ pub fn recover(feed: LockedFeed) -> Recovered {
   }
 
   claim before remove_shard(_, name) {
-    last Ledger.settled returned ledger and not ledger.holds(name)
+    last Ledger.settled returned ledger and not ledger.grace_left.has(name)
   }
 
   // It removes every other shard that it finds.
@@ -285,7 +285,7 @@ pub fn recover(feed: LockedFeed) -> Recovered {
     last io.Folder.list_names(feed.served.shards, "") returned found and every name in found {
       not is_shard_name(name)
         or result.index.lists(name)
-        or result.ledger.holds(name)
+        or result.ledger.grace_left.has(name)
         or remove_shard(name: name) returned _
     }
   }

@@ -201,6 +201,10 @@ fn run(command: Command) -> u8 {
 }
 
 fn main() -> u8 {
+  claim if result == 0 {
+    every update returned outcome { outcome.refusals.is_empty() }
+  }
+
   options = cli.read<Options>("shardfeed") catch e { return cli.report(e) }
   run(options.command) catch e { io.report(exit_failed, "shardfeed: {e}") }
 }

@@ -232,6 +232,11 @@ pub fn rewrite(
 ) -> Index {
   proved require changes_ascend(changes)
 
+  // A batch can't raise the size limit, or cut the grace period.
+  claim if succeeds {
+    result.max_shard_bytes == current.max_shard_bytes and result.grace == current.grace
+  }
+
   // It names no shard that isn't there.
   claim if succeeds {
     every shard in result.shards { current.shards.has(shard) or was_written(shard) }

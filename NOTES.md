@@ -8,7 +8,23 @@
   index get a grace period. Those of a run that died any earlier are removed at once.
 - **Does a grace period run while the machine is off?** Here it doesn't, since only the date could
   say how long that was, and the date may be wrong. A machine that's started for each run and then
-  stopped would keep retired shards far longer than it needs to.
+  stopped may never remove a shard. Trusting the date would mend that, at the risk of removing early.
+- **Should a batch check the shards that it doesn't touch?** Here it doesn't. If one was lost or
+  damaged, the new index still names it and the exit code is 0, and only `verify` tells. Failing
+  instead would stop every update until it's mended.
+- **How is a lost shard mended if there's no copy?** Here it takes a new feed, since even a batch
+  that puts all of its products again fails. A command could drop it, and name the ids' range.
+- **Should a batch have to mark its end?** Here it needn't, so one that's cut off between two lines
+  is published as if whole. A last line with a count would catch that, but every sender must add it.
+- **Should space be set aside for recovery?** Here none is. If the disk fills during a switch, with
+  no room left for retired.json, that switch's grace can't begin. Its shards then stay, and runs
+  fail, until some other space is freed.
+- **May a backup be restored over a live feed?** Here recovery takes the shards that the restored
+  index and retired.json don't name as never published, and removes them though partners may be
+  reading. Deleting retired.json first avoids that. Recording the generation there could detect
+  some of these cases.
+- **May several machines write one feed?** Here they may not. On NFS the lock may not keep them
+  apart, and a difference between their clocks can count as time that has passed.
 
 ## Rules that always hold
 1. Whichever index a partner reads, it gives them each product exactly once, with all its variants.
@@ -26,6 +42,7 @@
 - A product's size is its compact JSON and a newline. 1MB is 1,000,000 bytes, and 1MiB is 1,048,576.
 - Ids and skus are strings that aren't empty, and are compared byte by byte.
 - Members are published in order of name. Numbers keep their spelling, and variants their order.
+- A refusal quotes an id that isn't a plain word, and cuts it at 1,000 bytes.
 - A batch may have blank lines. A line is bad if it nests over 99 levels, repeats a member or a sku,
   has half of a surrogate pair, or has an unknown member beside `op`.
 - In a batch, `put` and `delete` override all earlier changes to that product. Only the product's

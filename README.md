@@ -33,7 +33,8 @@ input for `-`. Prefer a finished file, since a pipe whose writer dies can look l
 
 `recover` removes the shards whose grace period is over, and whatever a crashed run left. `apply`
 does that too, so you only need `recover` to get space back between batches. Writers take turns by
-an flock on the feed's folder. A run may be killed at any point, and it's safe to repeat.
+an flock on the feed's folder, and have to be on one machine. A run may be killed at any point, and
+it's safe to repeat.
 
 | Exit code | Meaning |
 |-|-|
@@ -58,7 +59,8 @@ a cache comes out of the grace period.
 
 To replace a feed, such as with one that has another size limit, move or link the new folder into its
 place. A run that's under way finishes in the old one, and the new one doesn't get its batch. Hold
-the lock while you copy a feed, as `flock feed COMMAND` does, and writers will wait.
+the lock while you copy a feed, as `flock feed COMMAND` does, and writers will wait. If you restore a
+backup over a feed, delete `retired.json` before the next run, so that newer shards get their grace.
 
 ## Size and speed
 A run holds its batch, the index and a few shards in memory. With three million products (an 855 MB

@@ -19,10 +19,9 @@
 - **Should space be set aside for recovery?** Here none is. If the disk fills during a switch, with
   no room left for retired.json, that switch's grace can't begin. Its shards then stay, and runs
   fail, until some other space is freed.
-- **May a backup be restored over a live feed?** Here recovery takes the shards that the restored
-  index and retired.json don't name as never published, and removes them though partners may be
-  reading. Deleting retired.json first avoids that. Recording the generation there could detect
-  some of these cases.
+- **Should a command replace a feed, or restore a backup?** Here it's done by hand, and rule 4 then
+  depends on the steps in README.md. A plain move takes the old shards away from partners. If a
+  backup is copied over a live feed, recovery removes the newer shards at once, as never published.
 - **May several machines write one feed?** Here they may not. On NFS the lock may not keep them
   apart, and a difference between their clocks can count as time that has passed.
 

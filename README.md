@@ -57,10 +57,22 @@ A shard has a line of JSON for each product, in order of id. It's named after it
 be cached forever. Serve the index with `Cache-Control: no-store`, since the time that it spends in
 a cache comes out of the grace period.
 
-To replace a feed, such as with one that has another size limit, move or link the new folder into its
-place. A run that's under way finishes in the old one, and the new one doesn't get its batch. Hold
-the lock while you copy a feed, as `flock feed COMMAND` does, and writers will wait. If you restore a
-backup over a feed, delete `retired.json` before the next run, so that newer shards get their grace.
+## Replacing a feed
+To change the size limit or the grace period, or to restore a backup, prepare the other feed in a
+folder of its own. Partners may still be reading the old shards, so bring those along. With no
+`retired.json`, the next run gives each of them a whole grace period.
+
+```sh
+flock feed sh -ec '
+  cp -a feed/public/shards/. new/public/shards
+  rm -f new/retired.json
+  sync -f new
+  mv -T feed old && mv -T new feed'
+```
+
+There's no feed between those two moves. If `feed` is a link, end with `ln -sfn new feed` instead,
+which leaves no gap. The new feed has its own `generation`, which may be lower, and doesn't get the
+batches that ran before the lock was taken. Hold the lock while you make a backup, too.
 
 ## Size and speed
 A run holds its batch, the index and a few shards in memory. With three million products (an 855 MB

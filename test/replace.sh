@@ -5,7 +5,13 @@ set -eu
 expect_equal() { [ "$1" = "$2" ] || { echo "expected '$2', but got '$1'"; exit 1; }; }
 put() { echo '{"op":"put","product":{"id":"'"$1"'","variants":[]}}'; }
 
-replace_feed() { mv feed old && mv new feed; }
+replace_feed() {
+  flock feed sh -ec '
+    cp -a feed/public/shards/. new/public/shards
+    rm -f new/retired.json
+    sync -f new
+    mv -T feed old && mv -T new feed'
+}
 
 # Fetches the shards of an index that a partner read earlier.
 finish_reading() {

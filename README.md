@@ -43,6 +43,7 @@ it's safe to repeat.
 | 2 | The command line is wrong, or the batch can't be read or has a bad line. Nothing has changed. |
 | 3 | The feed is missing or damaged, or the disk failed. The batch is published whole or not at all. |
 | 101, 141 | Output couldn't be written, or its pipe was closed. A bug also gives 101. |
+| 102 | Memory ran out. The batch is published whole or not at all. |
 
 ## Serving the feed
 Serve `feed/public`. A partner fetches `index.json`, and then `shards/NAME` for each name that they
@@ -98,7 +99,9 @@ Proved, for every input:
   the date or rebooting can't make the count run fast.
 - Recovery never removes a shard that's in the index, or that's recorded as having grace left. If it
   succeeds, it has removed every other shard that it found.
-- `init` never replaces an index, or writes an empty one where it finds shards.
+- `init` never replaces an index, or writes an empty one where it finds shards. It only succeeds
+  once it has saved an index, or found one with the same settings.
+- `verify` only passes a feed once it has read every shard of the index, and found it as described.
 - Writing a shard, switching the index and recovering all need the feed's exclusive lock, which the
   compiler checks. A run takes it only once.
 
@@ -110,7 +113,8 @@ Where the proofs stop:
 - When a product's variants change, it's proved to get the line that `with_variants` returns, if
   that fits. Whether that's the right line is only tested.
 - They're about the file calls that one run makes, and not about what a crash leaves on the disk.
-- That a name is a SHA-256, and which files count as shards, is only tested.
+- That a name is a SHA-256, and which files count as shards, is only tested. So is that the command
+  line runs the right command with the right settings, and exits with 2 or 3 when that fails.
 
 Checked at run time: each index that's read is checked for sizes and overlaps, and each shard that's
 read for its hash, its order and its entry.

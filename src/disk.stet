@@ -104,6 +104,13 @@ pub fn create(path: Path, empty: Index) {
       and every name in names { not is_shard_name(name) }
   }
 
+  // If it succeeds, there's an index with these settings.
+  claim if succeeds {
+    save_index(next: empty) returned _ or any read_index(_) returned found {
+      found.max_shard_bytes == empty.max_shard_bytes and found.grace == empty.grace
+    }
+  }
+
   // It only says that an index is lost if it has found a shard.
   claim if fails Problem.lost_index(_) {
     last io.Folder.list_names returned names and any name in names { is_shard_name(name) }

@@ -177,6 +177,14 @@ fn cat(path: Path) -> u8 {
 fn verify(path: Path) -> u8 {
   claim never uses files except [files.read]
 
+  // It passes a feed exactly if every shard of its index reads back intact.
+  claim if succeeds and result == 0 {
+    last disk.read_index returned current
+      and every shard in current.shards { disk.read_shard(entry: shard) returned _ }
+  }
+
+  claim if succeeds and result != 0 { disk.read_shard failed _ }
+
   feed = disk.open(path)
   current = disk.read_index(feed)
   var exit_code: u8 = 0

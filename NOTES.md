@@ -1,29 +1,7 @@
 # Notes
 
 ## Open questions
-- **Does a refused product stop its batch?** Here it doesn't. It stays as it was last published, the
-  rest of the batch is published, and the exit code is 1.
-- **Was an index published if the run died while switching to it?** A power cut can undo a rename
-  that a partner has already seen, and recovery can't tell whether one did. So the shards of that
-  index get a grace period. Those of a run that died any earlier are removed at once.
-- **Does a grace period run while the machine is off?** Here it doesn't, since only the date could
-  say how long that was, and the date may be wrong. A machine that's started for each run and then
-  stopped may never remove a shard. Trusting the date would mend that, at the risk of removing early.
-- **Should a batch check the shards that it doesn't touch?** Here it doesn't. If one was lost or
-  damaged, the new index still names it and the exit code is 0, and only `verify` tells. Failing
-  instead would stop every update until it's mended.
-- **How is a lost shard mended if there's no copy?** Here it takes a new feed, since even a batch
-  that puts all of its products again fails. A command could drop it, and name the ids' range.
-- **Should a batch have to mark its end?** Here it needn't, so one that's cut off between two lines
-  is published as if whole. A last line with a count would catch that, but every sender must add it.
-- **Should space be set aside for recovery?** Here none is. If the disk fills during a switch, with
-  no room left for retired.json, that switch's grace can't begin. Its shards then stay, and runs
-  fail, until some other space is freed.
-- **Should a command replace a feed, or restore a backup?** Here it's done by hand, and rule 4 then
-  depends on the steps in README.md. A plain move takes the old shards away from partners. If a
-  backup is copied over a live feed, recovery removes the newer shards at once, as never published.
-- **May several machines write one feed?** Here they may not. On NFS the lock may not keep them
-  apart, and a difference between their clocks can count as time that has passed.
+None.
 
 ## Rules that always hold
 1. Whichever index a partner reads, it gives them each product exactly once, with all its variants.
@@ -36,6 +14,15 @@
 8. A run only changes the feed that it locked, even if another takes its place meanwhile.
 
 ## Other rules
+- A refusal doesn't stop its batch. The product stays as it was last published.
+- An interrupted switch counts as published, since a partner may have seen it, so its shards get a
+  grace period. Those of a run that died any earlier are removed at once.
+- Grace doesn't run while the machine is off.
+- A batch needn't mark its end, so one that's cut off between two lines is published as if whole.
+- No space is set aside for recovery. If a switch leaves no room for retired.json, runs fail until
+  some other space is freed.
+- A feed may be replaced by hand. Rule 4 then depends on the steps in README.md.
+- Writers are on one machine.
 - `init` fixes the size limit and the grace period. Run again, it does nothing if they're the same,
   and fails if they aren't. It also fails in a folder that has shards but no index.
 - A product's size is its compact JSON and a newline. 1MB is 1,000,000 bytes, and 1MiB is 1,048,576.

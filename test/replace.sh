@@ -5,19 +5,33 @@ set -eu
 expect_equal() { [ "$1" = "$2" ] || { echo "expected '$2', but got '$1'"; exit 1; }; }
 put() { echo '{"op":"put","product":{"id":"'"$1"'","variants":[]}}'; }
 
-replace_feed() {
-  flock feed sh -ec '
-    cp -a feed/public/shards/. new/public/shards
-    rm -f new/retired.json
-    sync -f new
-    mv -T feed old && mv -T new feed'
+# The steps are taken from README.md itself.
+steps=$(sed -n '/^## Replacing a feed/,/^## /p' "$(dirname "$0")/../README.md" |
+  sed -n '/^```sh$/,/^```$/{/^```/!p}')
+replace_feed() { sh -ec "$steps"; }
+
+top=$PWD
+mkdir commands
+ln -s "$PROGRAM" commands/shardfeed
+PATH=$top/commands:$PATH
+
+begin_case() { echo "$1"; cd "$(mktemp -d -p "$top")"; }
+
+# Makes a feed of a, c and e, given its folder, limit and grace. A limit of 40 gives each a shard.
+make_feed() {
+  "$PROGRAM" init "$1" --max-shard-size "$2" --grace "$3"
+  { put a; put c; put e; } | "$PROGRAM" apply "$1" - > /dev/null
 }
+
+line_of_c='{"id":"c","variants":[]}'
+shard_of_c=public/shards/$(echo "$line_of_c" | sha256sum | cut -d ' ' -f 1).jsonl
 
 # Fetches the shards of an index that a partner read earlier.
 finish_reading() {
   for name in $(grep -o '[0-9a-f]*\.jsonl' "$1"); do cat "feed/public/shards/$name"; done
 }
 
+begin_case "partners can finish reading the old feed"
 "$PROGRAM" init feed
 put cap | "$PROGRAM" apply feed -
 cp feed/public/index.json retired-index
@@ -33,3 +47,10 @@ summary=$("$PROGRAM" recover feed)
 expect_equal "$(finish_reading retired-index; finish_reading last-index)" "$wanted"
 expect_equal "$summary" "0 shards removed, 2 still in grace"
 expect_equal "$("$PROGRAM" verify feed)" "generation 1: 2 products in 2 shards, all intact"
+
+begin_case "a backup is restored over a damaged shard"
+make_feed feed 40 1h
+cp -a feed new
+echo junk > "feed/$shard_of_c"
+replace_feed
+expect_equal "$("$PROGRAM" verify feed)" "generation 1: 3 products in 3 shards, all intact"

@@ -54,3 +54,37 @@ cp -a feed new
 echo junk > "feed/$shard_of_c"
 replace_feed
 expect_equal "$("$PROGRAM" verify feed)" "generation 1: 3 products in 3 shards, all intact"
+
+leave_shard() {
+  case $1 in
+    altered) echo "$line_of_c" | tr c x > "$2" ;;
+    cut) truncate -s 10 "$2" ;;
+    missing) rm "$2" ;;
+  esac
+}
+
+fingerprint() { (cd "$1" && find . -type f -exec sha256sum {} + | sort); }
+
+# If either feed has a shard intact, partners get it intact. The old feed is never changed.
+for lists_c in "feed new" feed new neither; do
+  for spoiled in feed new; do
+    for state in intact altered cut missing; do
+      begin_case "a shard that's in the index of $lists_c is $state in $spoiled"
+      for folder in feed new; do
+        make_feed $folder 40 1h
+        case $lists_c in
+          *$folder*) ;;
+          *) echo '{"op":"delete","id":"c"}' | "$PROGRAM" apply $folder - > /dev/null ;;
+        esac
+      done
+
+      leave_shard $state "$spoiled/$shard_of_c"
+      before=$(fingerprint feed)
+      replace_feed
+      "$PROGRAM" recover feed > /dev/null
+      "$PROGRAM" verify feed > /dev/null
+      expect_equal "$(cat "feed/$shard_of_c")" "$line_of_c"
+      expect_equal "$(fingerprint old)" "$before"
+    done
+  done
+done

@@ -60,12 +60,16 @@ a cache comes out of the grace period.
 
 ## Replacing a feed
 To change the size limit or the grace period, or to restore a backup, prepare the other feed in a
-folder of its own. Partners may still be reading the old shards, so bring those along. With no
-`retired.json`, the next run gives each of them a whole grace period.
+folder of its own. Partners may still be reading the old shards, so `inherit` copies each intact one
+that the new feed lacks or has damaged. With no `retired.json`, the next run gives each of them a
+whole grace period. The `find` brings along any files of your own, such as `.htaccess`.
 
 ```sh
 flock feed sh -ec '
-  cp -a feed/public/shards/. new/public/shards
+  shardfeed inherit new feed
+  shardfeed verify new
+  find feed/public/shards/ -mindepth 1 -maxdepth 1 ! -name "*.jsonl" \
+    -exec cp -at new/public/shards {} +
   rm -f new/retired.json
   sync -f new
   mv -T feed old && mv -T new feed'

@@ -370,3 +370,27 @@ pub fn recover(feed: LockedFeed) -> Recovered {
   save_ledger(feed, ledger)
   Recovered { index: current, ledger, removed: unneeded.size }
 }
+
+// The contents of a shard's file, if it's there and they match its name.
+fn intact_copy(feed: Feed, name: Str) -> List<u8>? {
+  claim if succeeds and result is some(contents) { name_for(contents) == name }
+
+  contents = feed.shards.read(name) catch io.Error { reason: :missing, .. } { return none }
+  if name_for(contents) == name { contents } else { none }
+}
+
+// Readies a feed to take the place of another, whose partners may still be reading.
+pub fn inherit(feed: LockedFeed, replaced: Feed) {
+  // It can't harm an intact shard, since it removes nothing and only saves what a name stands for.
+  claim before io.Folder.save(folder, name, contents, _, _) {
+    folder == feed.served.shards and name == name_for(contents)
+  }
+
+  claim never uses files except [files.read, io.Folder.save]
+
+  for name in replaced.shards.list_names().filter(name => is_shard_name(name)) {
+    if intact_copy(feed.served, name) is none and intact_copy(replaced, name) is some(contents) {
+      feed.served.shards.save(name, contents)
+    }
+  }
+}

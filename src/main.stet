@@ -18,6 +18,7 @@ claim never uses files except [
   disk.write_shard,
   disk.publish,
   disk.recover,
+  disk.inherit,
 ]
 
 // A run takes the lock once, so no other writer can come between its reading and its publishing.
@@ -52,6 +53,7 @@ type Command =
   | recover(feed: cli.File)  // remove the shards that no partner can need
   | cat(feed: cli.File)  // print every product, as a partner would read them
   | verify(feed: cli.File)  // check every shard against the index
+  | inherit(feed: cli.File, replaced: cli.File)  // ready FEED to take the place of REPLACED
 
 data Policy {
   max_shard_size: Text = "10MB",  // the most that a shard may hold, such as 50000, 10MB or 4MiB
@@ -198,6 +200,12 @@ fn verify(path: Path) -> u8 {
   exit_code
 }
 
+// The steps in README.md hold the lock of the feed that's replaced, until they've moved it.
+fn inherit(feed: Path, replaced: Path) -> u8 {
+  disk.inherit(disk.lock(feed), disk.open(replaced))
+  0
+}
+
 fn run(command: Command) -> u8 {
   match command {
     :init(feed, policy) => init(feed.path(), policy)
@@ -205,6 +213,7 @@ fn run(command: Command) -> u8 {
     :recover(feed) => recover(feed.path())
     :cat(feed) => cat(feed.path())
     :verify(feed) => verify(feed.path())
+    :inherit(feed, replaced) => inherit(feed.path(), replaced.path())
   }
 }
 

@@ -41,7 +41,9 @@ wanted=$(finish_reading retired-index; finish_reading last-index)
 
 "$PROGRAM" init new --max-shard-size 40
 { put hat; put mug; } | "$PROGRAM" apply new -
+echo "Require valid-user" > feed/public/shards/.htaccess
 replace_feed
+expect_equal "$(cat feed/public/shards/.htaccess)" "Require valid-user"
 
 summary=$("$PROGRAM" recover feed)
 expect_equal "$(finish_reading retired-index; finish_reading last-index)" "$wanted"
@@ -54,6 +56,15 @@ cp -a feed new
 echo junk > "feed/$shard_of_c"
 replace_feed
 expect_equal "$("$PROGRAM" verify feed)" "generation 1: 3 products in 3 shards, all intact"
+
+begin_case "a damaged feed doesn't take the place of a good one"
+make_feed feed 100 1h
+make_feed new 40 1h
+rm "new/$shard_of_c"
+code=0
+replace_feed || code=$?
+expect_equal "$code" 3
+expect_equal "$("$PROGRAM" verify feed)" "generation 1: 3 products in 1 shard, all intact"
 
 leave_shard() {
   case $1 in

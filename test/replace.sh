@@ -66,6 +66,14 @@ replace_feed || code=$?
 expect_equal "$code" 3
 expect_equal "$("$PROGRAM" verify feed)" "generation 1: 3 products in 1 shard, all intact"
 
+begin_case "the new feed has a shorter grace period"
+make_feed feed 40 1h
+make_feed new 100 1s
+replace_feed
+"$PROGRAM" recover feed
+sleep 2
+expect_equal "$("$PROGRAM" recover feed)" "0 shards removed, 3 still in grace"
+
 leave_shard() {
   case $1 in
     altered) echo "$line_of_c" | tr c x > "$2" ;;

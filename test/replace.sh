@@ -107,3 +107,39 @@ for lists_c in "feed new" feed new neither; do
     done
   done
 done
+
+# Keeps a copy of the live index, if it promises an hour.
+note_promise() {
+  if grep -q '"grace_seconds":3600' feed/public/index.json; then
+    cp feed/public/index.json "$(mktemp -p promised)"
+  fi
+}
+
+# Whatever feeds and batches follow an index, a partner can finish it within its grace period.
+for graces in "0s" "0s 0s" "0s 1h 0s"; do
+  for limit in 40 100; do
+    for between in nothing recover batch; do
+      begin_case "feeds with a limit of $limit and periods of $graces follow, with $between between"
+      mkdir promised
+      make_feed feed 40 1h
+      note_promise
+      echo '{"op":"delete","id":"e"}' | "$PROGRAM" apply feed - > /dev/null
+      note_promise
+
+      for grace in $graces; do
+        make_feed new $limit $grace
+        replace_feed
+        rm -r old
+        note_promise
+        case $between in
+          recover) "$PROGRAM" recover feed ;;
+          batch) echo '{"op":"delete","id":"c"}' | "$PROGRAM" apply feed - ;;
+        esac
+        note_promise
+      done
+
+      echo '{"op":"delete","id":"a"}' | "$PROGRAM" apply feed -
+      for index in promised/*; do finish_reading "$index" > /dev/null; done
+    done
+  done
+done

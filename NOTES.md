@@ -1,17 +1,21 @@
 # Notes
 
 ## Open questions
-None.
+- **What grace is owed for a replaced feed whose index is missing or damaged?** Only that index could
+  say. Here `inherit` warns, and takes it to be the new feed's period, which is right for a backup
+  but may be too short otherwise. Failing instead would stop a backup from being restored.
 
 ## Rules that always hold
 1. Whichever index a partner reads, it gives them each product exactly once, with all its variants.
 2. No shard is over the size limit. A product that can't fit in one is refused.
 3. A shard's name never refers to different contents.
-4. A partner can fetch every shard of an index until a grace period after that index was replaced.
+4. A partner can fetch every shard of an index for the grace period that it promised, counted from
+   when that index or its whole feed was replaced.
 5. A shard that a batch doesn't change keeps its name, unless it's joined to a small neighbor.
 6. A run publishes all that it accepted or nothing, whatever crashes and whatever else is running.
 7. Recovery leaves no shard behind that no partner can need.
 8. A run only changes the feed that it locked, even if another takes its place meanwhile.
+9. Replacing a feed as README.md says harms no intact shard.
 
 ## Other rules
 - A refusal doesn't stop its batch. The product stays as it was last published.
@@ -42,8 +46,11 @@ None.
   empty.
 - A grace period begins once the switch is durable, or at the next run after a crash. It only counts
   time that both the date and the machine's uptime show.
-- If retired.json is missing, each shard that isn't in the index gets a new grace period. If it's
-  damaged, `apply` and `recover` fail until someone deletes it.
+- If retired.json is missing, each shard that isn't in the index gets a new grace period, but a
+  longer one that was inherited is forgotten. If it's damaged, `apply` and `recover` fail until
+  someone deletes it, and `inherit` takes it as missing.
+- Each shard of a replaced feed gets that feed's whole grace period, from the first run after the
+  move. `recover` doesn't count a shard as still in grace while it's in the index.
 - A batch fails if it needs a shard that's damaged or missing. Any copy with that name will mend it.
 - Recovery leaves a file alone unless it's named like a shard or like one of its temporary files.
 - New files follow the umask. `public` and `shards` may be links, but not out of the feed's folder.

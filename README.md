@@ -61,8 +61,9 @@ a cache comes out of the grace period.
 ## Replacing a feed
 To change the size limit or the grace period, or to restore a backup, prepare the other feed in a
 folder of its own. Partners may still be reading the old shards, so `inherit` copies each intact one
-that the new feed lacks or has damaged. With no `retired.json`, the next run gives each of them a
-whole grace period. The `find` brings along any files of your own, such as `.htaccess`.
+that the new feed lacks or has damaged. It also records what the old feed has promised them, so each
+shard stays for that long at least, whatever the new feed's grace period is. The `find` brings along
+any files of your own, such as `.htaccess`.
 
 ```sh
 flock feed sh -ec '
@@ -70,7 +71,6 @@ flock feed sh -ec '
   shardfeed verify new
   find feed/public/shards/ -mindepth 1 -maxdepth 1 ! -name "*.jsonl" \
     -exec cp -at new/public/shards {} +
-  rm -f new/retired.json
   sync -f new
   mv -T feed old && mv -T new feed'
 ```
@@ -103,6 +103,8 @@ Proved, for every input:
   the date or rebooting can't make the count run fast.
 - Recovery never removes a shard that's in the index, or that's recorded as having grace left. If it
   succeeds, it has removed every other shard that it found.
+- `inherit` removes nothing, and only saves a shard under the SHA-256 of its contents. It records at
+  least the old index's grace period for each of its shards, and no later switch shortens that.
 - `init` never replaces an index, or writes an empty one where it finds shards. It only succeeds
   once it has saved an index, or found one with the same settings.
 - `verify` only passes a feed once it has read every shard of the index, and found it as described.
@@ -132,5 +134,7 @@ Only tested:
   through kills, power cuts, stalls, disk errors and overlapping runs. These are simulated at each
   file operation, and the built program is also killed at random while a partner reads.
 - That a run stays in one feed when another takes its place. This is tried at each file operation.
+- That the steps under "Replacing a feed" bring every intact shard along, and keep the promises of
+  earlier indexes. A script runs them as they're written there, on damaged feeds and several in a row.
 - That grace holds over a long history. Each simulated one has 150 random events: batches, waits,
   crashes, reboots and changes of date. After each, a partner fetches every index that's in grace.

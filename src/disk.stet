@@ -7,7 +7,7 @@ import file_changes
 import io
 import json
 import unix { Process }
-import ./grace { Clocks, Ledger }
+import ./grace { Clocks, Ledger, longest, period_of }
 import ./index { Entry, Index, is_shard_name }
 import ./product { Product, ids_ascend }
 import ./shard { Shard, describes, file_of, name_for, products_in }
@@ -194,21 +194,23 @@ pub fn write_shard(feed: LockedFeed, products: [Product]) -> Entry {
   shard.entry
 }
 
-fn read_ledger(feed: LockedFeed) -> Ledger? {
+fn shard_names(feed: Feed) -> List<Text> {
+  feed.shards.list_names().filter(name => is_shard_name(name))
+}
+
+fn read_ledger(top: io.Folder) -> Ledger? {
   claim if succeeds and result is some(ledger) {
-    last io.Folder.read(feed.top, ledger_file) returned contents
+    last io.Folder.read(top, ledger_file) returned contents
       and identical(ledger, json.decode_saved<Ledger>(contents))
   }
 
   // A ledger that's damaged or can't be read isn't taken for a missing one.
   claim if succeeds and result is none {
-    io.Folder.read(feed.top, ledger_file) failed io.Error { reason: :missing, .. }
+    io.Folder.read(top, ledger_file) failed io.Error { reason: :missing, .. }
   }
 
-  saved = feed.top.read(ledger_file) catch io.Error { reason: :missing, .. } { return none }
-  json.decode_saved<Ledger>(saved) catch e {
-    fail Problem.damaged(feed.top.name_of(ledger_file), "{e}")
-  }
+  saved = top.read(ledger_file) catch io.Error { reason: :missing, .. } { return none }
+  json.decode_saved<Ledger>(saved) catch e { fail Problem.damaged(top.name_of(ledger_file), "{e}") }
 }
 
 fn save_ledger(feed: LockedFeed, ledger: Ledger) {
@@ -239,6 +241,7 @@ pub fn publish(feed: LockedFeed, state: Recovered, next: Index) {
   // The grace periods of earlier switches go on as they were.
   claim before save_ledger(_, saved) {
     identical(saved.grace_left, state.ledger.grace_left)
+      and identical(saved.inherited, state.ledger.inherited)
       and saved.as_of == state.ledger.as_of
       and every name in state.ledger.switching { saved.switching.has(name) }
   }
@@ -308,7 +311,7 @@ pub fn recover(feed: LockedFeed) -> Recovered {
 
   // It's counted from the saved ledger. If there's none, every shard starts a new period.
   claim before Ledger.settled(ledger, _, _) {
-    last read_ledger(feed) returned found
+    last read_ledger(feed.top) returned found
       and if found is some(saved) {
         identical(ledger, saved)
       } else {
@@ -345,8 +348,8 @@ pub fn recover(feed: LockedFeed) -> Recovered {
   now = read_clocks()
 
   // With no ledger, any shard may have been retired just now.
-  names = feed.served.shards.list_names().filter(name => is_shard_name(name))
-  saved = read_ledger(feed)
+  names = shard_names(feed.served)
+  saved = read_ledger(feed.top)
   ledger = (saved else Ledger { switching: Set.of(names), as_of: now }).settled(current, now)
 
   // Files are removed before the ledger is saved, so that this can make room on a full disk.
@@ -379,18 +382,46 @@ fn intact_copy(feed: Feed, name: Str) -> List<u8>? {
   if name_for(contents) == name { contents } else { none }
 }
 
-// Readies a feed to take the place of another, whose partners may still be reading.
-pub fn inherit(feed: LockedFeed, replaced: Feed) {
+// The ledger in a feed's folder. If it's missing or damaged, any shard may have been retired just
+// now.
+fn salvage_ledger(top: io.Folder, feed: Feed, now: Clocks) -> Ledger {
+  saved = read_ledger(top) catch Problem(_) { none }
+  saved else Ledger { switching: Set.of(shard_names(feed)), as_of: now }
+}
+
+// Readies a feed to take the place of another, whose partners may still be reading `last_index` or
+// an earlier one.
+pub fn inherit(feed: LockedFeed, replaced: Feed, last_index: Index) {
   // It can't harm an intact shard, since it removes nothing and only saves what a name stands for.
   claim before io.Folder.save(folder, name, contents, _, _) {
-    folder == feed.served.shards and name == name_for(contents)
+    (folder == feed.served.shards and name == name_for(contents))
+      or (folder == feed.top and name == ledger_file)
   }
 
-  claim never uses files except [files.read, io.Folder.save]
+  claim never uses files except [files.read, io.Folder.save, io.Folder.sync]
 
-  for name in replaced.shards.list_names().filter(name => is_shard_name(name)) {
+  // It records all that the other feed owes.
+  claim if succeeds { save_ledger returned _ }
+  claim before save_ledger(_, saved) {
+    last Ledger.owed(_, last_index, _) returned owed
+      and every name: Text { period_of(saved.inherited, name) >= period_of(owed, name) }
+  }
+
+  now = read_clocks()
+  ours = salvage_ledger(feed.top, feed.served, now)
+  var theirs = salvage_ledger(io.Folder.open_to_read(replaced.path), replaced, now)
+
+  // Each of its shards gets a whole period, since the index that named it may have been lost.
+  theirs.switching.extend(shard_names(replaced))
+  inherited = longest(ours.inherited, theirs.owed(last_index, now))
+  save_ledger(feed, Ledger { ..ours, inherited })
+
+  for name in shard_names(replaced) {
     if intact_copy(feed.served, name) is none and intact_copy(replaced, name) is some(contents) {
       feed.served.shards.save(name, contents)
     }
   }
+
+  // A copy that was found there may be from a run that was killed.
+  feed.served.shards.sync()
 }

@@ -1,4 +1,4 @@
-// Keeps track of the shards that the current index doesn't name, but a partner may still fetch.
+// Keeps track of the shards that a partner who read an earlier index may still fetch.
 import json { Json }
 import time
 import ./index { Index }
@@ -33,16 +33,22 @@ pub data Ledger {
   // The shards that are in only one of the two indexes of a switch. Their grace hasn't begun, since
   // partners can read the old index until the switch is over, however long that takes.
   switching: Set<Text> = Set(),
+  // What's owed to the partners of a feed that this one replaces. That hasn't begun either.
+  inherited: Map<Text, time.Seconds> = Map(),
+  // A shard that's in the index may be here too, as an earlier index may have promised it longer.
   grace_left: Map<Text, time.Seconds> = Map(),
   as_of: Clocks,
 }
 
 pub Ledger is Json {
   is_saved = true
+  inherited as "inherited_seconds"
   grace_left as "grace_seconds_left"
 }
 
-pub fn Ledger.holds(self, name: Str) -> Bool { @switching.has(name) or @grace_left.has(name) }
+pub fn Ledger.holds(self, name: Str) -> Bool {
+  @switching.has(name) or @inherited.has(name) or @grace_left.has(name)
+}
 
 // The ledger to save before a switch. It has the new shards too, because a power cut can bring the
 // old index back after a partner has read the new one.
@@ -52,6 +58,7 @@ pub fn Ledger.before_switch(self, from: Index, to: Index) -> Ledger {
   claim every shard in to.shards { from.lists(shard.name) or result.switching.has(shard.name) }
   claim every name in @switching { result.switching.has(name) }
   claim identical(result.grace_left, @grace_left) and result.as_of == @as_of
+  claim identical(result.inherited, @inherited)
 
   (before, after) = (from.names(), to.names())
   Ledger {
@@ -60,51 +67,100 @@ pub fn Ledger.before_switch(self, from: Index, to: Index) -> Ledger {
   }
 }
 
+pub spec fn period_of(periods: Map<Text, time.Seconds>, name: Text) -> Duration {
+  periods.get(name) else 0s
+}
+
+// Gives each shard the longer of its two periods, and leaves out those that have run out.
+pub fn longest(
+  these: Map<Text, time.Seconds>,
+  those: Map<Text, time.Seconds>,
+) -> Map<Text, time.Seconds> {
+  claim every name: Text {
+    longer = max(period_of(these, name), period_of(those, name))
+    if longer > 0s { result.get(name) == longer } else { not result.has(name) }
+  }
+
+  var periods = these
+  for name, period in those {
+    invariant every other: Text {
+      if not _rest.has(other) and those.get(other) is some(offered) {
+        periods.get(other) == max(period_of(these, other), offered)
+      } else {
+        periods.get(other) == these.get(other)
+      }
+    }
+
+    periods[name] = max(these.get(name) else 0s, period)
+  }
+
+  periods.retain((_, period) => period > 0s)
+  periods
+}
+
 // The ledger as of `now`, which has to be read once `current` is durable.
 pub fn Ledger.settled(self, current: Index, now: Clocks) -> Ledger {
-  claim result.switching.is_empty() and result.as_of == now
+  claim result.switching.is_empty() and result.inherited.is_empty() and result.as_of == now
 
   // A shard gets a whole grace period each time that it leaves the index, and is held exactly until
-  // that has run out.
+  // all of its periods have run out.
   claim every name: Text {
-    left = if current.lists(name) { 0s } else { @left_at(name, current.grace, now) }
+    left = @left_at(name, current, now)
     if left > 0s { result.grace_left.get(name) == left } else { not result.grace_left.has(name) }
   }
 
   passed = elapsed(@as_of, now)
-  var grace_left = Map<Text, time.Seconds>()
+  var aged = Map<Text, time.Seconds>()
   for name, left in @grace_left {
     invariant every other: Text {
       if not _rest.has(other) and @grace_left.get(other) is some(was) {
-        grace_left.get(other) == was - passed
+        aged.get(other) == was - passed
       } else {
-        not grace_left.has(other)
+        not aged.has(other)
       }
     }
 
-    grace_left[name] = left - passed
+    aged[name] = left - passed
   }
 
-  spec aged = grace_left
-  for name in @switching {
+  retired = @switching.difference(current.names())
+  var begun = Map<Text, time.Seconds>()
+  for name in retired {
     invariant every other: Text {
-      if not _rest.has(other) and @switching.has(other) {
-        grace_left.get(other) == current.grace
+      if not _rest.has(other) and retired.has(other) {
+        begun.get(other) == current.grace
       } else {
-        grace_left.get(other) == aged.get(other)
+        not begun.has(other)
       }
     }
 
-    grace_left[name] = current.grace
+    begun[name] = current.grace
   }
 
-  live = current.names()
-  grace_left.retain((name, left) => left > 0s and not live.has(name))
-  Ledger { grace_left, as_of: now }
+  Ledger { grace_left: longest(aged, longest(begun, @inherited)), as_of: now }
 }
 
-pub spec fn Ledger.left_at(self, name: Text, grace: Duration, now: Clocks) -> Duration {
-  if @switching.has(name) { return grace }
-  left = @grace_left.get(name) else return 0s
-  left - elapsed(@as_of, now)
+pub spec fn Ledger.left_at(self, name: Text, current: Index, now: Clocks) -> Duration {
+  aged: Duration = if @grace_left.get(name) is some(left) {
+    left - elapsed(@as_of, now)
+  } else {
+    0s
+  }
+
+  begun: Duration = if @switching.has(name) and not current.lists(name) {
+    current.grace
+  } else {
+    0s
+  }
+
+  max(aged, max(begun, period_of(@inherited, name)))
+}
+
+// How long partners may need each shard of a feed, if it's replaced while it has this index.
+pub fn Ledger.owed(self, current: Index, now: Clocks) -> Map<Text, time.Seconds> {
+  claim every shard in current.shards { period_of(result, shard.name) >= current.grace }
+  claim every name: Text { period_of(result, name) >= @left_at(name, current, now) }
+
+  empty = Index.empty(current.max_shard_bytes, current.grace)
+  @before_switch(current, empty).settled(empty, now).grace_left
 }

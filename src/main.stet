@@ -159,7 +159,9 @@ fn recover(feed: Path) -> u8 {
   _ = take locked
 
   removed = state.removed.with_noun("shard", "shards")
-  Console.print("{removed} removed, {state.ledger.grace_left.size} still in grace")
+  live = state.index.names()
+  in_grace = state.ledger.grace_left.count((name, _) => not live.has(name))
+  Console.print("{removed} removed, {in_grace} still in grace")
   0
 }
 
@@ -201,8 +203,18 @@ fn verify(path: Path) -> u8 {
 }
 
 // The steps in README.md hold the lock of the feed that's replaced, until they've moved it.
-fn inherit(feed: Path, replaced: Path) -> u8 {
-  disk.inherit(disk.lock(feed), disk.open(replaced))
+fn inherit(path: Path, replaced_path: Path) -> u8 {
+  replaced = disk.open(replaced_path)
+  feed = disk.lock(path)
+  own = disk.read_index(feed.served)
+
+  // A lost or damaged index may be the very reason that a backup is being restored.
+  last_index = disk.read_index(replaced) catch disk.Problem(_) {
+    Log.line("shardfeed: the old index is lost, so its grace period is taken to be {own.grace}")
+    Index.empty(own.max_shard_bytes, own.grace)
+  }
+
+  disk.inherit(feed, replaced, last_index)
   0
 }
 

@@ -435,6 +435,64 @@ test "a run acts wholly on one feed, whenever another takes its place" with scen
   })
 }
 
+// Puts in a feed that has one second's grace, and checks that partners still get their minute.
+fn expect_minute_is_kept(indexes: [partner.Published]) {
+  expect run_command("init new --grace 1s").exit_code == 0
+  expect run_command("inherit new feed") == CommandResult {}
+  wait(5m)  // The old index is served until the move, however long that takes.
+  replace_feed()
+  for delay in [0s, 59s] {
+    wait(delay)
+    expect run_command("recover feed").exit_code == 0
+    for published in indexes { _ = fetch_catalog(published) }
+  }
+
+  expect_no_leftovers(1s)
+}
+
+test "an inherited grace period runs in full from the move, and then ends" with scenarios {
+  with_feed(() => {
+    indexes = [retire_an_index(), fetch_index()]
+    if each(false, true) { lose_file("feed/retired.json") }
+    expect_minute_is_kept(indexes)
+  })
+}
+
+fn lose_file(path: Str) {
+  if each(false, true) { remove_file(path) } else { write_file(path, "junk") }
+}
+
+test "a feed that has lost its index can be replaced, and its shards get the new one's grace"
+    with scenarios {
+  with_feed(() => {
+    indexes = [retire_an_index(), fetch_index()]
+    lose_file("feed/public/index.json")
+    prepare_replacement()
+    expect run_command("inherit new feed") == CommandResult {
+      stderr: "shardfeed: the old index is lost, so its grace period is taken to be 3600s\n",
+    }
+
+    replace_feed()
+    for delay in [0s, 59m] {
+      wait(delay)
+      expect run_command("recover feed").stdout == "0 shards removed, 2 still in grace\n"
+    }
+
+    for published in indexes { _ = fetch_catalog(published) }
+  })
+}
+
+test "whatever fails, inherit harms neither feed and can be run again" with scenarios {
+  with_feed(() => {
+    indexes = [retire_an_index(), fetch_index()]
+    expect run_command("init new --grace 1s").exit_code == 0
+    expect run_command("apply new -", input: put("a", 60)).exit_code == 0
+    simulate(() => { _ = run_command("inherit new feed") })
+    expect ids_in("feed") == "a" and ids_in("new") == "a"
+    expect_minute_is_kept(indexes)
+  })
+}
+
 test "the public folder and the shards' may be links within the feed" with scenarios {
   with_feed(() => {
     main_host().run_function(() => {

@@ -602,3 +602,30 @@ test "verify names each bad shard, and apply won't build on one" with scenarios 
     expect fetch_index() == published
   })
 }
+
+fn put_bare(id: Str) -> Text { `{"op":"put","product":{"id":"` + id + `","variants":[]}}` }
+fn path_of(shard: partner.Listed) -> Text { "feed/public/shards/{shard.name}" }
+
+// Starts with a shard for each of a, c and e, and passes on c's.
+fn with_three_shards(scene: fn(partner.Listed)) {
+  with_tool(() => {
+    expect run_command("init feed --max-shard-size 40") == CommandResult {}
+    expect send(["a", "c", "e"].map(id => put_bare(id))).exit_code == 0
+    scene(fetch_index().shards[1])
+  })
+}
+
+// How apply ends if these shards are missing or have the wrong size.
+fn needs_repair(shards: [partner.Listed]) -> CommandResult {
+  lines = shards.map(shard => "shardfeed: \"{path_of(shard)}\" is missing or has the wrong size\n")
+  advice = "shardfeed: nothing was published. Restore each from a copy, or use apply --repair\n"
+  CommandResult { exit_code: 3, stderr: lines.join("") + advice }
+}
+
+test "a batch isn't published while a shard that it doesn't touch is missing" with scenarios {
+  with_three_shards(shard => {
+    remove_file(path_of(shard))
+    expect send([put_bare("g")]) == needs_repair([shard])
+    expect fetch_index().generation == 1
+  })
+}

@@ -47,6 +47,16 @@ spec fn has_saved(folder: io.Folder, file: [u8], contents: [u8]) -> Bool {
   }
 }
 
+spec fn has_found(folder: io.Folder, shard: Entry) -> Bool {
+  any io.Folder.stat(place, name) returned found {
+    place == folder
+      and name == shard.name
+      and found is some(file)
+      and file.kind == :file
+      and file.size == shard.bytes
+  }
+}
+
 // What partners see of a feed. Its folders are held open, since the path may come to lead to
 // another feed at any moment, by a move or a link.
 pub type Feed { path: Path, public: io.Folder, shards: io.Folder }
@@ -244,6 +254,11 @@ pub fn publish(feed: LockedFeed, state: Recovered, next: Index) {
       and identical(saved.inherited, state.ledger.inherited)
       and saved.as_of == state.ledger.as_of
       and every name in state.ledger.switching { saved.switching.has(name) }
+  }
+
+  // Each shard that the index names has just been seen, with its stated size.
+  claim before save_index(_, _) {
+    every shard in next.shards { has_found(feed.served.shards, shard) }
   }
 
   // A power cut can't keep the index and lose the name of one of its shards.

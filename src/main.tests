@@ -7,7 +7,7 @@ import tasks
 import unix { Process }
 import server/scenarios {
   CommandResult, check_all_or_nothing, check_concurrent, main_host, move_clock, read_file,
-  remove_file, run_command, wait, write_file,
+  read_file_bytes, remove_file, run_command, wait, write_file,
 }
 import ./history { History, Interruption, interrupt_batch, most_operations, random_event }
 import ./model { Edit, Id, Model }
@@ -627,5 +627,44 @@ test "a batch isn't published while a shard that it doesn't touch is missing" wi
     remove_file(path_of(shard))
     expect send([put_bare("g")]) == needs_repair([shard])
     expect fetch_index().generation == 1
+  })
+}
+
+type Fate = intact | removed | emptied | cut | grown | altered
+
+fn inflict(fate: Fate, shard: partner.Listed) {
+  path = path_of(shard)
+  contents = read_file_bytes(path) else panic("a shard is missing")
+  match fate {
+    :intact => {}
+    :removed => remove_file(path)
+    :emptied => write_file(path, "")
+    :cut => write_file(path, contents[..contents.size - 1])
+    :grown => write_file(path, concat([contents, "\n"]))
+    :altered => write_file(path, contents.replace("variants", "VARIANTS"))
+  }
+}
+
+test "apply names each shard that's missing or has the wrong size, whatever its batch" (
+  fates: [Fate; 3],
+  ids: List<Id>,
+) with scenarios {
+  with_three_shards(_ => {
+    published = fetch_index()
+    var noticed = List<partner.Listed>()
+    for at, shard in published.shards {
+      inflict(fates[at], shard)
+      if fates[at] is not (:intact | :altered) { noticed.push(shard) }
+    }
+
+    if noticed.is_empty() {
+      expect send([]).exit_code == 0  // It reads no contents, so it misses an altered shard.
+    } else {
+      var plain = Model.new()
+      expect send([]) == needs_repair(noticed)
+      expect send(plain.apply(ids.map(id => (id, Edit.put_small))).lines) == needs_repair(noticed)
+    }
+
+    expect fetch_index() == published
   })
 }

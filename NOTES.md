@@ -16,6 +16,7 @@
 7. Recovery leaves no shard behind that no partner can need.
 8. A run only changes the feed that it locked, even if another takes its place meanwhile.
 9. Replacing a feed as README.md says harms no intact shard.
+10. `apply` never publishes an index that names a shard that's missing or has the wrong size.
 
 ## Other rules
 - A refusal doesn't stop its batch. The product stays as it was last published.
@@ -51,7 +52,8 @@
   someone deletes it, and `inherit` takes it as missing.
 - Each shard of a replaced feed gets that feed's whole grace period, from the first run after the
   move. `recover` doesn't count a shard as still in grace while it's in the index.
-- A batch fails if it needs a shard that's damaged or missing. Any copy with that name will mend it.
+- An intact copy with the same name mends a lost shard. When `apply` stops for one at its first
+  check, it doesn't recover either, so nothing is removed.
 - Recovery leaves a file alone unless it's named like a shard or like one of its temporary files.
 - New files follow the umask. `public` and `shards` may be links, but not out of the feed's folder.
   The index, the ledger and a shard can't be links.

@@ -31,6 +31,10 @@ Those are the default settings, and all four kinds of change. A product needs an
 `variants`, each with its own `sku`. Any other members are yours. `apply` reads a file, or standard
 input for `-`. Prefer a finished file, since a pipe whose writer dies can look like a whole batch.
 
+`apply` first checks that each shard in the index is there, with its stated size. If any isn't, it
+names them, publishes nothing and exits with 3. That check reads no contents, so damage of the same
+size gets past it, unless the batch needs that shard. `verify` finds it.
+
 `recover` removes the shards whose grace period is over, and whatever a crashed run left. `apply`
 does that too, so you only need `recover` to get space back between batches. Writers take turns by
 an flock on the feed's folder, and have to be on one machine. A run may be killed at any point, and
@@ -123,7 +127,8 @@ Where the proofs stop:
   line runs the right command with the right settings, and exits with 2 or 3 when that fails.
 
 Checked at run time: each index that's read is checked for sizes and overlaps, and each shard that's
-read for its hash, its order and its entry.
+read for its hash, its order and its entry. Just before a switch, each shard of the new index is
+checked to be there with its stated size, and it's proved that no switch skips that.
 
 Only tested:
 - Reading and writing JSON, several changes to one product in a batch, changes to single variants,

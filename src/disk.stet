@@ -47,9 +47,9 @@ spec fn has_saved(folder: io.Folder, file: [u8], contents: [u8]) -> Bool {
   }
 }
 
-spec fn has_found(folder: io.Folder, shard: Entry) -> Bool {
+pub spec fn has_found(feed: Feed, shard: Entry) -> Bool {
   any io.Folder.stat(place, name) returned found {
-    place == folder
+    place == feed.shards
       and name == shard.name
       and found is some(file)
       and file.kind == :file
@@ -180,6 +180,31 @@ pub fn read_shard(feed: Feed, entry: Entry) -> List<Product> {
   }
 }
 
+// Each of these is missing, or has the wrong size.
+pub data MissingShards { files: List<Text> }
+
+// It reads no shard's contents, so that a small batch stays fast.
+pub fn check_shards(feed: Feed, shards: [Entry]) {
+  claim if succeeds {
+    every shard in shards { has_found(feed, shard) }
+  }
+
+  claim never uses files except [io.Folder.stat]
+
+  var files = List<Text>()
+  for at, shard in shards {
+    invariant if files.is_empty() {
+      every seen in shards[..at] { has_found(feed, seen) }
+    }
+
+    found = feed.shards.stat(shard.name)
+    is_there = found is some(file) and file.kind == :file and file.size == shard.bytes
+    if not is_there { files.push(feed.shards.name_of(shard.name)) }
+  }
+
+  if not files.is_empty() { fail MissingShards { files } }
+}
+
 // The file appears whole or not at all. One that's there already is left alone, so that the time
 // and the ETag that a web server gives it stay the same.
 pub fn write_shard(feed: LockedFeed, products: [Product]) -> Entry {
@@ -254,11 +279,6 @@ pub fn publish(feed: LockedFeed, state: Recovered, next: Index) {
       and identical(saved.inherited, state.ledger.inherited)
       and saved.as_of == state.ledger.as_of
       and every name in state.ledger.switching { saved.switching.has(name) }
-  }
-
-  // Each shard that the index names has just been seen, with its stated size.
-  claim before save_index(_, _) {
-    every shard in next.shards { has_found(feed.served.shards, shard) }
   }
 
   // A power cut can't keep the index and lose the name of one of its shards.

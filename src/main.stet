@@ -44,6 +44,11 @@ claim before disk.publish(_, state, next) {
     and after disk.write_shard(_, _) returned _ { disk.recover never called }
 }
 
+// This run has seen each of them, with its stated size.
+claim before disk.publish(feed, _, next) {
+  every shard in next.shards { disk.has_found(feed.served, shard) }
+}
+
 // Publishes a product catalog as size-limited shards, and rewrites only those that change.
 data Options { command: Command }
 
@@ -124,12 +129,14 @@ fn update(path: Path, take changes: List<Change>) -> Outcome {
   }
 
   feed = disk.lock(path)
+  disk.check_shards(feed.served, disk.read_index(feed.served).shards)
   state = disk.recover(feed)
   var refusals = List<Refusal>()
   next = rewriting.rewrite(feed, state.index, changes, edit refusals)
 
   var outcome = Outcome { summary: summary(state.index, next), refusals }
   if next != state.index {
+    disk.check_shards(feed.served, next.shards)  // One may have been lost while the batch ran.
     disk.publish(feed, state, next)
     _ = disk.recover(feed) catch e { outcome.cleanup_problem = "{e}" }
   }
@@ -142,7 +149,14 @@ fn apply(feed: Path, file: Path?) -> u8 {
   claim if succeeds and result == 0 { last update returned outcome and outcome.refusals.is_empty() }
 
   changes = read_batch(file) catch e { return io.report(exit_bad_input, "shardfeed: {e}") }
-  outcome = update(feed, changes)
+  outcome = update(feed, changes) catch disk.MissingShards(missing) {
+    for shard in missing.files {
+      Log.line("shardfeed: {shard} is missing or has the wrong size")
+    }
+
+    Log.line("shardfeed: nothing was published. Restore each from a copy, or use apply --repair")
+    return exit_failed
+  }
 
   for refusal in outcome.refusals { Log.line("shardfeed: {refusal}") }
   Console.print(outcome.summary)

@@ -597,8 +597,10 @@ test "verify names each bad shard, and apply won't build on one" with scenarios 
     damaged = "shardfeed: \"{files[0]}\" is damaged: its contents don't match its name\n"
     missing = "shardfeed: \"{files[2]}\": no such file or folder\n"
     expect run_command("verify feed") == CommandResult { exit_code: 3, stderr: damaged + missing }
+    expect send([put("b", 60), put("d", 60)]) == needs_repair([published.shards[2]])
+
+    write_file(files[2], product_line("c", 150) + "\n")
     expect send([put("a", 60)]) == CommandResult { exit_code: 3, stderr: damaged }
-    expect send([put("b", 60), put("d", 60)]) == CommandResult { exit_code: 3, stderr: missing }
     expect fetch_index() == published
   })
 }
@@ -666,5 +668,27 @@ test "apply names each shard that's missing or has the wrong size, whatever its 
     }
 
     expect fetch_index() == published
+  })
+}
+
+test "a shard that's lost while a batch is being written stops it too" with scenarios {
+  set_time_limit(120s)
+  with_three_shards(shard => {
+    (outcome, was_removed) = sim.pause_at_file_operation(
+      each(1..=most_operations),
+      1m,
+      () => send([put_bare("g")]),
+      _ => {
+        is_writing = files_in("feed/public/shards").any(name => name.starts_with("."))
+        if is_writing { remove_file(path_of(shard)) }
+        is_writing
+      },
+    )
+
+    if was_removed == true {
+      expect outcome == needs_repair([shard]) and fetch_index().generation == 1
+    } else {
+      expect outcome.exit_code == 0
+    }
   })
 }

@@ -17,6 +17,8 @@
 8. A run only changes the feed that it locked, even if another takes its place meanwhile.
 9. Replacing a feed as README.md says harms no intact shard.
 10. `apply` never publishes an index that names a shard that's missing or has the wrong size.
+11. A product only disappears if its batch deletes it, or if `--repair` finds its shard lost.
+12. `verify` passes after a repair that exits with 0 or 1. A repair can be killed and repeated.
 
 ## Other rules
 - A refusal doesn't stop its batch. The product stays as it was last published.
@@ -54,6 +56,10 @@
   move. `recover` doesn't count a shard as still in grace while it's in the index.
 - An intact copy with the same name mends a lost shard. When `apply` stops for one at its first
   check, it doesn't recover either, so nothing is removed.
+- To `--repair`, a shard is damaged if `verify` would say so, even if it's the index's entry that's
+  wrong. A link or a folder in a shard's place can't be read, so it isn't lost until it's removed.
+- A lost shard keeps its range of ids during the repair, so its neighbors are only rewritten as
+  rule 5 allows. The lost shards are printed after the switch, and before any refusals.
 - Recovery leaves a file alone unless it's named like a shard or like one of its temporary files.
 - New files follow the umask. `public` and `shards` may be links, but not out of the feed's folder.
   The index, the ledger and a shard can't be links.

@@ -1,7 +1,7 @@
 // For claims only: the products that a partner gets from an index, and what a batch does to them.
 import ./batch { Change, change_to, changes_ascend }
 import ./disk
-import ./index { Entry, Index, is_layout }
+import ./index { Entry, Index, Lost, is_layout }
 import ./merging { Refusal, product_after, reports, should_refuse }
 import ./product { Product, ids_ascend, product_with }
 import ./shard { describes }
@@ -37,6 +37,24 @@ pub spec fn catalog_of(shards: [Entry], files: Files) -> [Product] {
   shards.flat_map(shard => products_of(shard, files))
 }
 
+spec fn left_in(entry: Entry, lost: Lost, files: Files) -> [Product] {
+  if lost.has(entry) { [] } else { products_of(entry, files) }
+}
+
+pub spec fn others_are_intact(shards: [Entry], lost: Lost, files: Files) -> Bool {
+  every shard in shards { lost.has(shard) or is_intact(shard, files) }
+}
+
+// The products that a batch builds on.
+pub spec fn survivors(shards: [Entry], lost: Lost, files: Files) -> [Product] {
+  shards.flat_map(shard => left_in(shard, lost, files))
+}
+
+pub proof fn all_survive(shards: [Entry], lost: Lost, files: Files) {
+  require lost.is_empty()
+  claim survivors(shards, lost, files) == catalog_of(shards, files)
+}
+
 // An id that's between two shards belongs to the one on its left, and an id that's before them all
 // belongs to the first.
 pub spec fn owns(shards: [Entry], at: Int, id: [u8]) -> Bool {
@@ -53,12 +71,13 @@ spec fn is_passed(shards: [Entry], at: Int, id: [u8]) -> Bool {
 pub spec fn is_done_before(
   at: Int,
   current: Index,
+  lost: Lost,
   changes: [Change],
   files: Files,
   done: [Product],
 ) -> Bool {
   every id: Text {
-    was = product_with(catalog_of(current.shards, files), id)
+    was = product_with(survivors(current.shards, lost, files), id)
     wanted = product_after(was, change_to(changes, id), current.max_shard_bytes)
     product_with(done, id) == if is_passed(current.shards, at, id) { wanted } else { none }
   }
@@ -68,21 +87,22 @@ pub spec fn is_done_before(
 pub spec fn is_reported_before(
   at: Int,
   current: Index,
+  lost: Lost,
   changes: [Change],
   files: Files,
   earlier: [Refusal],
   now: [Refusal],
 ) -> Bool {
   every id: Text {
-    was = product_with(catalog_of(current.shards, files), id)
+    was = product_with(survivors(current.shards, lost, files), id)
     is_refused = should_refuse(was, change_to(changes, id), current.max_shard_bytes)
     reports(now, id) == (reports(earlier, id) or (is_passed(current.shards, at, id) and is_refused))
   }
 }
 
 // A feed with no shards has one position, with no products.
-pub spec fn products_at(shards: [Entry], at: Int, files: Files) -> [Product] {
-  if 0 <= at < shards.size { products_of(shards[at], files) } else { [] }
+pub spec fn products_at(shards: [Entry], lost: Lost, at: Int, files: Files) -> [Product] {
+  if 0 <= at < shards.size { left_in(shards[at], lost, files) } else { [] }
 }
 
 proof fn shards_ascend(shards: [Entry], limit: Int) {
@@ -93,37 +113,44 @@ proof fn shards_ascend(shards: [Entry], limit: Int) {
 }
 
 // An index gives no product twice.
-pub proof fn catalog_ascends(shards: [Entry], limit: Int, files: Files) {
-  require is_layout(shards, limit) and are_intact(shards, files)
-  claim ids_ascend(catalog_of(shards, files))
-  claim every product in catalog_of(shards, files) {
+pub proof fn catalog_ascends(shards: [Entry], lost: Lost, limit: Int, files: Files) {
+  require is_layout(shards, limit) and others_are_intact(shards, lost, files)
+  claim ids_ascend(survivors(shards, lost, files))
+  claim every product in survivors(shards, lost, files) {
     shards.size > 0 and product.id <= shards[shards.size - 1].last_id
   }
 
   if shards.size > 0 {
     last = shards[shards.size - 1]
     earlier = shards[..shards.size - 1]
-    catalog_ascends(earlier, limit, files)
-    prove catalog_of(shards, files) == catalog_of(earlier, files) + products_of(last, files)
+    catalog_ascends(earlier, lost, limit, files)
+    prove survivors(shards, lost, files)
+      == survivors(earlier, lost, files) + left_in(last, lost, files)
   }
 }
 
 // A shard has just the products whose ids it owns.
-pub proof fn shard_is_owned(shards: [Entry], limit: Int, at: Int) {
+pub proof fn shard_is_owned(shards: [Entry], lost: Lost, limit: Int, at: Int) {
   require is_layout(shards, limit) and 0 <= at < max(shards.size, 1)
   claim every files: Files {
-    if are_intact(shards, files) {
+    if others_are_intact(shards, lost, files) {
       every id: Text {
-        product_with(products_at(shards, at, files), id)
-          == if owns(shards, at, id) { product_with(catalog_of(shards, files), id) } else { none }
+        product_with(products_at(shards, lost, at, files), id)
+          == if owns(shards, at, id) {
+            product_with(survivors(shards, lost, files), id)
+          } else {
+            none
+          }
       }
     }
   } by {
     shards_ascend(shards, limit)
-    if are_intact(shards, files) {
-      catalog_ascends(shards, limit, files)
+    if others_are_intact(shards, lost, files) {
+      catalog_ascends(shards, lost, limit, files)
       prove every shard in shards {
-        every product in products_of(shard, files) { shard.first_id <= product.id <= shard.last_id }
+        every product in left_in(shard, lost, files) {
+          shard.first_id <= product.id <= shard.last_id
+        }
       }
     }
   }

@@ -14,6 +14,9 @@ pub fn is_shard_name(name: Str) -> Bool {
 
 pub data Entry { name: ShardName, first_id: Text, last_id: Text, products: Size, bytes: Size }
 
+// The shards that a repair takes as holding no products. There are none in any other run.
+pub type Lost = Set<Entry>
+
 pub type Index {
   pub readonly generation: Size,
   pub readonly max_shard_bytes: SizeLimit,

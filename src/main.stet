@@ -8,7 +8,7 @@ import ./catalog { was_written }
 import ./disk
 import ./index { Index, SizeLimit }
 import ./merging { Refusal }
-import ./rewriting
+import ./rewriting { Loss }
 
 // These are the only ways that it changes a file.
 claim never uses files except [
@@ -32,7 +32,7 @@ claim before disk.publish(_, state, _) {
 // What's published is that index, rewritten by the batch that was read.
 claim before disk.publish(_, state, next) {
   last read_batch returned changes
-    and last rewriting.rewrite(_, current, made_by, _) returned rewritten
+    and last rewriting.rewrite(_, current, _, made_by, _, _) returned rewritten
     and current == state.index
     and made_by == changes
     and rewritten == next
@@ -123,7 +123,7 @@ fn update(path: Path, take changes: List<Change>) -> Outcome {
 
   // If it succeeds, the rewritten index is the published one, and no refusal is left out.
   claim if succeeds {
-    any rewriting.rewrite(_, current, _, refusals) returned next {
+    any rewriting.rewrite(_, current, _, _, refusals, _) returned next {
       result.refusals == refusals and (next == current or disk.publish(next: next) returned _)
     }
   }
@@ -131,8 +131,8 @@ fn update(path: Path, take changes: List<Change>) -> Outcome {
   feed = disk.lock(path)
   disk.check_shards(feed.served, disk.read_index(feed.served).shards)
   state = disk.recover(feed)
-  var refusals = List<Refusal>()
-  next = rewriting.rewrite(feed, state.index, changes, edit refusals)
+  var refusals = List<Refusal>(), losses = List<Loss>()
+  next = rewriting.rewrite(feed, state.index, Set(), changes, edit refusals, edit losses)
 
   var outcome = Outcome { summary: summary(state.index, next), refusals }
   if next != state.index {

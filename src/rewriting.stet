@@ -1,12 +1,14 @@
 // Turns an index and a batch into the next index. It walks the shards in order, reads only those
 // that it has to, and writes each new one as soon as its right-hand neighbor is known.
+import system
 import ./batch { Change, changes_ascend }
 import ./catalog {
-  Files, agrees_with_disk, are_intact, catalog_ascends, catalog_of, group_is_owned, is_done_before,
-  is_reported_before, owns, products_at, products_of, shard_is_owned, was_written,
+  Files, agrees_with_disk, all_survive, are_intact, catalog_ascends, catalog_of, group_is_owned,
+  is_done_before, is_reported_before, others_are_intact, owns, products_at, products_of,
+  shard_is_owned, survivors, was_written,
 }
 import ./disk { LockedFeed }
-import ./index { Entry, Index, SizeLimit, is_layout }
+import ./index { Entry, Index, Lost, SizeLimit, is_layout }
 import ./merging { Refusal, adds_refusals, is_outcome }
 import ./product { Product, ids_ascend, product_with, total_bytes }
 import ./sizing
@@ -158,13 +160,26 @@ fn route(take changes: List<Change>, shards: [Entry]) -> List<List<Change>> {
   groups
 }
 
+// A lost shard, and how many products the next index has in its range of ids.
+pub data Loss { shard: Entry, put_back: Size }
+
+pub Loss is Shown {
+  fn text(self) -> LogLine {
+    name = system.unquoted_line(@shard.name)
+    ids: LogLine = "ids {@shard.first_id} to {@shard.last_id}"
+    "lost {name}: {ids}, {@shard.products} held, {@put_back} put back"
+  }
+}
+
 // Returns what takes the place of one shard, or of the whole feed if that has none.
 fn revise(
   feed: LockedFeed,
   current: Index,
+  lost: Lost,
   at: Size,
   take changes: List<Change>,
   edit refusals: List<Refusal>,
+  edit losses: List<Loss>,
 ) -> List<Piece> {
   proved require changes_ascend(changes)
   proved require every change in changes { owns(current.shards, at, change.id) }
@@ -184,12 +199,12 @@ fn revise(
 
   claim if succeeds {
     every piece in result {
-      if piece is :kept(entry) { current.shards.has(entry) }
+      if piece is :kept(entry) { current.shards.has(entry) and not lost.has(entry) }
     }
   }
 
   claim every files: Files {
-    was = products_at(current.shards, at, files)
+    was = products_at(current.shards, lost, at, files)
     if succeeds and agrees_with_disk(files) {
       is_outcome(contents_of(result, files), was, old changes, current.max_shard_bytes)
         and adds_refusals(refusals, old refusals, was, old changes, current.max_shard_bytes)
@@ -198,16 +213,21 @@ fn revise(
 
   shard = current.shards.get(at)
   limit = current.max_shard_bytes
-  if shard is some(entry) and changes.is_empty() { return [:kept(entry)] }
+  is_lost = shard is some(listed) and lost.has(listed)
+  if shard is some(entry) and not is_lost and changes.is_empty() { return [:kept(entry)] }
 
-  products: List<Product> = if shard is some(entry) {
+  products: List<Product> = if shard is some(entry) and not is_lost {
     disk.read_shard(feed.served, entry)
   } else {
     []
   }
 
   merged = merging.apply(products, changes, limit, edit refusals)
-  if shard is some(entry) and merged == products { return [:kept(entry)] }
+  if shard is some(entry) and not is_lost and merged == products { return [:kept(entry)] }
+  if shard is some(entry) and is_lost {
+    put_back = merged.count(product => entry.first_id <= product.id <= entry.last_id)
+    losses.push(Loss { shard: entry, put_back })
+  }
 
   var pieces = List<Piece>()
   parts = sizing.split(merged, limit)
@@ -227,8 +247,10 @@ fn revise(
 pub fn rewrite(
   feed: LockedFeed,
   current: Index,
+  lost: Lost,
   take changes: List<Change>,
   edit refusals: List<Refusal>,
+  edit losses: List<Loss>,
 ) -> Index {
   proved require changes_ascend(changes)
 
@@ -239,24 +261,27 @@ pub fn rewrite(
 
   // It names no shard that isn't there.
   claim if succeeds {
-    every shard in result.shards { current.shards.has(shard) or was_written(shard) }
+    every shard in result.shards {
+      (current.shards.has(shard) and not lost.has(shard)) or was_written(shard)
+    }
   }
 
-  // The new index is as intact as the old one, and gives no product twice.
+  // The new index is intact, whichever shards were lost, and gives no product twice.
   claim every files: Files {
-    if succeeds and agrees_with_disk(files) and are_intact(current.shards, files) {
+    if succeeds and agrees_with_disk(files) and others_are_intact(current.shards, lost, files) {
       are_intact(result.shards, files) and ids_ascend(catalog_of(result.shards, files))
     }
   } by {
     if succeeds and are_intact(result.shards, files) {
-      catalog_ascends(result.shards, current.max_shard_bytes, files)
+      all_survive(result.shards, Set(), files)
+      catalog_ascends(result.shards, Set(), current.max_shard_bytes, files)
     }
   }
 
   // It keeps every untouched product, makes every change that it should, and reports the others.
   claim every files: Files {
-    was = catalog_of(current.shards, files)
-    if succeeds and agrees_with_disk(files) and are_intact(current.shards, files) {
+    was = survivors(current.shards, lost, files)
+    if succeeds and agrees_with_disk(files) and others_are_intact(current.shards, lost, files) {
       is_outcome(catalog_of(result.shards, files), was, old changes, current.max_shard_bytes)
         and adds_refusals(refusals, old refusals, was, old changes, current.max_shard_bytes)
     }
@@ -273,24 +298,28 @@ pub fn rewrite(
     invariant at >= current.shards.size or draft.ends_before(current.shards[at].first_id)
 
     invariant every entry: Entry {
-      if draft.lists(entry) { current.shards.has(entry) or was_written(entry) }
+      if draft.lists(entry) {
+        (current.shards.has(entry) and not lost.has(entry)) or was_written(entry)
+      }
     }
 
     invariant every files: Files {
-      if agrees_with_disk(files) and are_intact(current.shards, files) {
-        is_done_before(at, current, old changes, files, draft.products(files))
-          and is_reported_before(at, current, old changes, files, old refusals, refusals)
+      if agrees_with_disk(files) and others_are_intact(current.shards, lost, files) {
+        is_done_before(at, current, lost, old changes, files, draft.products(files))
+          and is_reported_before(at, current, lost, old changes, files, old refusals, refusals)
       }
     }
 
     proof group_is_owned(current.shards, limit, routed, old changes, at)
-    proof shard_is_owned(current.shards, limit, at)
+    proof shard_is_owned(current.shards, lost, limit, at)
 
-    pieces = revise(feed, current, at, group, edit refusals)
+    pieces = revise(feed, current, lost, at, group, edit refusals, edit losses)
     spec (so_far, added) = (draft, pieces)
     for done, piece in take pieces {
       invariant every entry: Entry {
-        if draft.lists(entry) { current.shards.has(entry) or was_written(entry) }
+        if draft.lists(entry) {
+          (current.shards.has(entry) and not lost.has(entry)) or was_written(entry)
+        }
       }
 
       invariant every files: Files {

@@ -11,10 +11,13 @@ fn put(id: Str, bytes: Int) -> Change {
 
 fn delete(id: Str) -> Change { Change { id, action: :delete } }
 
-fn Index.after(self, take changes: List<Change>) -> Index {
-  var refusals = List<Refusal>()
-  rewrite(disk.lock("feed"), self, changes, edit refusals)
+fn Index.repaired(self, lost: Lost, take changes: List<Change>) -> (Index, List<Loss>) {
+  var refusals = List<Refusal>(), losses = List<Loss>()
+  next = rewrite(disk.lock("feed"), self, lost, changes, edit refusals, edit losses)
+  (next, losses)
 }
+
+fn Index.after(self, take changes: List<Change>) -> Index { @repaired(Set(), changes).0 }
 
 // The ids in each shard's file, as in "ab cd".
 fn Index.layout(self) -> Text {
@@ -72,4 +75,27 @@ test "deleting every product leaves no shard" {
   expect three_shards()
     .after(["b", "d", "f", "h", "j", "l"].map(id => delete(id))).shards
     .is_empty()
+}
+
+test "a lost shard holds nothing, and only what's in its range counts as put back" {
+  start = three_shards()
+  (ids, layout, put_back): (Str, Str, Size) = each(
+    ("", "bd jl", 0),
+    ("f h", "bd fh jl", 2),
+    ("e g i", "bde gi jl", 1),
+    ("f g h i", "bd fg hi jl", 3),
+  )
+  (next, losses) = start.repaired(Set.of([start.shards[1]]), ids.words().map(id => put(id, 30)))
+  expect next.layout() == layout
+  expect losses == [Loss { shard: start.shards[1], put_back }]
+}
+
+test "what's put back doesn't disturb a neighbor that has room for it" {
+  start = three_shards()
+  expect start.repaired(Set.of([start.shards[1]]), [put("f", 30)]).0.layout() == "bd f jl"
+}
+
+test "small shards are joined when the one between them is lost" {
+  apart = three_shards().after([delete("b"), delete("l")])
+  expect apart.repaired(Set.of([apart.shards[1]]), []).0.layout() == "dj"
 }

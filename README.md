@@ -62,6 +62,28 @@ A shard has a line of JSON for each product, in order of id. It's named after it
 be cached forever. Serve the index with `Cache-Control: no-store`, since the time that it spends in
 a cache comes out of the grace period.
 
+## Repairing a feed
+If a shard is missing or damaged and you have no copy, send its products again with `--repair`. That
+reads every shard, takes each lost one as holding no products, and publishes the batch on top of
+what's left, in one switch. Here the shard that held `c` is gone, and its name is shortened.
+
+```console
+$ shardfeed apply feed - --repair <<'END'
+{"op":"put","product":{"id":"c","variants":[]}}
+END
+shardfeed: lost eadee4b9….jsonl: ids c to c, 1 held, 1 put back
+generation 1: 3 products in 3 shards (3 kept, 0 new, 0 retired)
+```
+
+**Warning: a lost product that the batch doesn't `put` is gone,** and the exit code can still be 0.
+A `put_variant` alone is refused. So first run `verify`, look up the range of each bad shard in
+`index.json`, and put every product in it, or else put the whole catalog.
+
+"Held" is the old index's count, and "put back" counts the products now published in that range. If
+the very same shards come out, as above, their files are put right and the generation stays. A shard
+that can't be read for another reason, such as its permissions or a disk error, isn't lost: the run
+publishes nothing, and exits with 3.
+
 ## Replacing a feed
 To change the size limit or the grace period, or to restore a backup, prepare the other feed in a
 folder of its own. Partners may still be reading the old shards, so `inherit` copies each intact one
@@ -92,8 +114,11 @@ less memory, load a catalog in several batches.
 Proved, for every input:
 - **Each product exactly once.** A new index gives every product that the batch didn't touch, every
   accepted change and nothing else, with no id twice, however its shards were split and joined. A
-  product only disappears if the batch deletes it. One whose change is refused stays as it was, and
-  the exit code isn't 0.
+  product only disappears if the batch deletes it, or a repair finds its shard lost. One whose
+  change is refused stays as it was, and the exit code isn't 0.
+- Only a repair takes any shard as lost, and only if its file is missing, is too long or fails the
+  check that `verify` makes. Each other shard has passed that check. The new index only names a lost
+  shard if the run has saved it again, or found it mended.
 - In every index, the shards' sizes are within the limit and their ranges of ids don't overlap. A
   new shard's entry gives its true size and range. Splitting only happens over the limit. A batch
   never changes the limit or the grace period.
@@ -117,9 +142,10 @@ Proved, for every input:
 
 Where the proofs stop:
 - The first one begins once the batch has been read into one change for each product. It supposes
-  that the old index's shards are as it describes them, and proves the same of the new index. It
-  also supposes that a name always stands for the same products. That takes a hash with no
-  collisions, and a product's JSON that is one line and has its id, which is only tested.
+  that the old index's shards, other than lost ones, are as it describes them, and proves that of
+  the whole new index. It also supposes that a name always stands for the same products. That takes
+  a hash with no collisions, and a product's JSON that is one line and has its id, which is only
+  tested.
 - When a product's variants change, it's proved to get the line that `with_variants` returns, if
   that fits. Whether that's the right line is only tested.
 - They're about the file calls that one run makes, and not about what a crash leaves on the disk.
@@ -138,7 +164,9 @@ Only tested:
 - That a batch is all or nothing, that grace periods hold and that recovery leaves nothing behind,
   through kills, power cuts, stalls, disk errors and overlapping runs. These are simulated at each
   file operation, and the built program is also killed at random while a partner reads.
-- That a run stays in one feed when another takes its place. This is tried at each file operation.
+- That an intact shard passes `verify`'s check, what a repair prints, that `verify` passes after
+  one, and that it can be killed and repeated. Generated damage is compared with the plain model.
+ when another takes its place. This is tried at each file operation.
 - That the steps under "Replacing a feed" bring every intact shard along, and keep the promises of
   earlier indexes. A script runs them as they're written there, on damaged feeds and several in a row.
 - That grace holds over a long history. Each simulated one has 150 random events: batches, waits,

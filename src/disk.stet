@@ -8,7 +8,7 @@ import io
 import json
 import unix { Process }
 import ./grace { Clocks, Ledger, longest, period_of }
-import ./index { Entry, Index, is_shard_name }
+import ./index { Entry, Index, Lost, is_shard_name }
 import ./product { Product, ids_ascend }
 import ./shard { Shard, describes, file_of, name_for, products_in }
 
@@ -205,6 +205,66 @@ pub fn check_shards(feed: Feed, shards: [Entry]) {
   if not files.is_empty() { fail MissingShards { files } }
 }
 
+// A shard's file, unless it's missing or longer than its entry says. Junk may be of any size.
+fn read_bounded(feed: Feed, entry: Entry) -> List<u8>? {
+  claim if succeeds and result is some(contents) { has_read(feed.shards, entry.name, contents) }
+
+  feed.shards.read(entry.name, max_bytes: entry.bytes) catch io.Error {
+    reason: :missing | :too_large,
+    ..,
+  } {
+    none
+  }
+}
+
+fn is_lost(feed: Feed, entry: Entry) -> Bool {
+  // A shard that can't be read for any other reason isn't lost.
+  claim if succeeds and result {
+    io.Folder.read(feed.shards, entry.name) failed io.Error { reason: :missing, .. }
+      or io.Folder.read(feed.shards, entry.name, entry.bytes) failed io.Error {
+        reason: :too_large,
+        ..,
+      }
+      or any products_in(contents, checked) failed _ {
+        checked == entry and has_read(feed.shards, entry.name, contents)
+      }
+  }
+
+  // One that isn't lost has passed the same test as in `verify`.
+  claim if succeeds and not result {
+    any products_in(contents, checked) returned _ {
+      checked == entry and has_read(feed.shards, entry.name, contents)
+    }
+  }
+
+  contents = read_bounded(feed, entry) else return true
+  _ = products_in(contents, entry) catch _ { return true }
+  false
+}
+
+// Reads every shard, and returns those that are missing or damaged.
+pub fn find_lost(feed: Feed, shards: [Entry]) -> Lost {
+  claim if succeeds {
+    every shard in shards {
+      if result.has(shard) {
+        is_lost(entry: shard) returned true
+      } else {
+        is_lost(entry: shard) returned false
+      }
+    }
+  }
+
+  var lost: Lost = Set()
+  for at, shard in shards {
+    invariant every entry: Entry { not lost.has(entry) or is_lost(entry: entry) returned true }
+    invariant every seen in shards[..at] { lost.has(seen) or is_lost(entry: seen) returned false }
+
+    if is_lost(feed, shard) { lost.add(shard) }
+  }
+
+  lost
+}
+
 // The file appears whole or not at all. One that's there already is left alone, so that the time
 // and the ETag that a web server gives it stay the same.
 pub fn write_shard(feed: LockedFeed, products: [Product]) -> Entry {
@@ -223,9 +283,8 @@ pub fn write_shard(feed: LockedFeed, products: [Product]) -> Entry {
   }
 
   shard = Shard.of(products)
-  folder = feed.served.shards
-  is_there = folder.exists(shard.entry.name) and folder.read(shard.entry.name) == shard.contents
-  if not is_there { folder.save(shard.entry.name, shard.contents) }
+  is_there = read_bounded(feed.served, shard.entry) == shard.contents
+  if not is_there { feed.served.shards.save(shard.entry.name, shard.contents) }
   shard.entry
 }
 

@@ -6,7 +6,7 @@ import settings
 import ./batch { Batch, Change, changes_ascend }
 import ./catalog { was_written }
 import ./disk
-import ./index { Index, SizeLimit }
+import ./index { Index, Lost, SizeLimit }
 import ./merging { Refusal }
 import ./rewriting { Loss }
 
@@ -54,7 +54,8 @@ data Options { command: Command }
 
 type Command =
   | init(feed: cli.File, Policy)  // start an empty feed in the folder FEED
-  | apply(feed: cli.File, changes: cli.FileOrDash)  // publish a batch of changes, from a file or -
+  // publish a batch of changes, from a file or -
+  | apply(feed: cli.File, changes: cli.FileOrDash, Mode)
   | recover(feed: cli.File)  // remove the shards that no partner can need
   | cat(feed: cli.File)  // print every product, as a partner would read them
   | verify(feed: cli.File)  // check every shard against the index
@@ -65,10 +66,15 @@ data Policy {
   grace: Period = 1h,             // how long an index's shards stay after it's replaced
 }
 
+data Mode {
+  repair: Bool,  // take each missing or damaged shard as holding no products
+}
+
 type Period = Duration where it >= 0s, "can't be negative"
 
 Options is cli.Cli { command as "COMMAND" }
 Policy is cli.Cli { max_shard_size as "--max-shard-size SIZE" }
+Mode is cli.Cli
 
 const exit_refused: u8 = 1
 const exit_bad_input: u8 = 2
@@ -116,9 +122,14 @@ fn summary(was: Index, now: Index) -> Text {
 }
 
 // What became of a batch that was published.
-data Outcome { summary: Text, refusals: List<Refusal>, cleanup_problem: LogLine? = none }
+data Outcome {
+  summary: Text,
+  losses: List<Loss>,
+  refusals: List<Refusal>,
+  cleanup_problem: LogLine? = none,
+}
 
-fn update(path: Path, take changes: List<Change>) -> Outcome {
+fn update(path: Path, take changes: List<Change>, mode: Mode) -> Outcome {
   proved require changes_ascend(changes)
 
   // If it succeeds, the rewritten index is the published one, and no refusal is left out.
@@ -128,13 +139,26 @@ fn update(path: Path, take changes: List<Change>) -> Outcome {
     }
   }
 
-  feed = disk.lock(path)
-  disk.check_shards(feed.served, disk.read_index(feed.served).shards)
-  state = disk.recover(feed)
-  var refusals = List<Refusal>(), losses = List<Loss>()
-  next = rewriting.rewrite(feed, state.index, Set(), changes, edit refusals, edit losses)
+  // Only a repair gives up on any shard, and then on just those that it found lost.
+  claim before rewriting.rewrite(_, current, lost, _, _, _) {
+    if mode.repair {
+      last disk.find_lost(_, current.shards) returned found and identical(found, lost)
+    } else {
+      lost.is_empty()
+    }
+  }
 
-  var outcome = Outcome { summary: summary(state.index, next), refusals }
+  feed = disk.lock(path)
+  if not mode.repair {
+    disk.check_shards(feed.served, disk.read_index(feed.served).shards)
+  }
+
+  state = disk.recover(feed)
+  lost: Lost = if mode.repair { disk.find_lost(feed.served, state.index.shards) } else { Set() }
+  var refusals = List<Refusal>(), losses = List<Loss>()
+  next = rewriting.rewrite(feed, state.index, lost, changes, edit refusals, edit losses)
+
+  var outcome = Outcome { summary: summary(state.index, next), losses, refusals }
   if next != state.index {
     disk.check_shards(feed.served, next.shards)  // One may have been lost while the batch ran.
     disk.publish(feed, state, next)
@@ -145,11 +169,11 @@ fn update(path: Path, take changes: List<Change>) -> Outcome {
 }
 
 // It reads and prints without the lock, so that a slow pipe doesn't hold up other runs.
-fn apply(feed: Path, file: Path?) -> u8 {
+fn apply(feed: Path, file: Path?, mode: Mode) -> u8 {
   claim if succeeds and result == 0 { last update returned outcome and outcome.refusals.is_empty() }
 
   changes = read_batch(file) catch e { return io.report(exit_bad_input, "shardfeed: {e}") }
-  outcome = update(feed, changes) catch disk.MissingShards(missing) {
+  outcome = update(feed, changes, mode) catch disk.MissingShards(missing) {
     for shard in missing.files {
       Log.line("shardfeed: {shard} is missing or has the wrong size")
     }
@@ -158,6 +182,7 @@ fn apply(feed: Path, file: Path?) -> u8 {
     return exit_failed
   }
 
+  for loss in outcome.losses { Log.line("shardfeed: {loss}") }
   for refusal in outcome.refusals { Log.line("shardfeed: {refusal}") }
   Console.print(outcome.summary)
   if outcome.cleanup_problem is some(problem) {
@@ -235,7 +260,7 @@ fn inherit(path: Path, replaced_path: Path) -> u8 {
 fn run(command: Command) -> u8 {
   match command {
     :init(feed, policy) => init(feed.path(), policy)
-    :apply(feed, changes) => apply(feed.path(), changes.path())
+    :apply(feed, changes, mode) => apply(feed.path(), changes.path(), mode)
     :recover(feed) => recover(feed.path())
     :cat(feed) => cat(feed.path())
     :verify(feed) => verify(feed.path())

@@ -692,3 +692,165 @@ test "a shard that's lost while a batch is being written stops it too" with scen
     }
   })
 }
+
+fn repair(lines: [Text]) -> CommandResult {
+  run_command("apply feed - --repair", input: lines.join("\n"))
+}
+
+fn loss_of_c(shard: partner.Listed, put_back: Int) -> Text {
+  "shardfeed: lost {shard.name}: ids c to c, 1 held, {put_back} put back\n"
+}
+
+test "a repair publishes its batch on top of what's left" with scenarios {
+  with_three_shards(shard => {
+    inflict(:removed, shard)
+    line = `{"id":"c","n":1,"variants":[]}`
+    expect repair([`{"op":"put","product":` + line + `}`, put_bare("g")]) == CommandResult {
+      stdout: "generation 2: 4 products in 4 shards (2 kept, 2 new, 1 retired)\n",
+      stderr: loss_of_c(shard, 1),
+    }
+
+    expect ids_in("feed") == "aceg" and fetch_catalog(fetch_index())["c"] == line
+  })
+}
+
+test "if the same shards come out, their files are put right and the generation stays"
+    with scenarios {
+  with_three_shards(shard => {
+    inflict(each(Fate.all[1..]), shard)
+    expect repair([put_bare("c")]) == CommandResult {
+      stdout: "generation 1: 3 products in 3 shards (3 kept, 0 new, 0 retired)\n",
+      stderr: loss_of_c(shard, 1),
+    }
+
+    expect run_command("verify feed")
+      == CommandResult { stdout: "generation 1: 3 products in 3 shards, all intact\n" }
+  })
+}
+
+test "a variant doesn't bring a lost product back" with scenarios {
+  with_three_shards(shard => {
+    write_file(path_of(shard), `{"id":"d","variants":[]}` + "\n")
+    expect repair([`{"op":"put_variant","id":"c","variant":{"sku":"x"}}`]) == CommandResult {
+      exit_code: 1,
+      stdout: "generation 2: 2 products in 2 shards (2 kept, 0 new, 1 retired)\n",
+      stderr: loss_of_c(shard, 0)
+        + "shardfeed: refused c: there's no such product to put a variant in\n",
+    }
+  })
+}
+
+test "on an intact feed, --repair changes no answer" with scenarios {
+  with_three_shards(_ => {
+    expect run_command(each("apply feed -", "apply feed - --repair"), input: put_bare("g"))
+      == CommandResult {
+        stdout: "generation 2: 4 products in 4 shards (3 kept, 1 new, 0 retired)\n",
+      }
+  })
+}
+
+test "a lost shard's ids are quoted as in a refusal" with scenarios {
+  with_feed(() => {
+    _ = send([put("a b", 50), put("z", 50)])
+    shard = fetch_index().shards[0]
+    inflict(:removed, shard)
+    expect repair([delete("z")]) == CommandResult {
+      stdout: "generation 2: 0 products in 0 shards (0 kept, 0 new, 1 retired)\n",
+      stderr: "shardfeed: lost {shard.name}: ids \"a b\" to z, 2 held, 0 put back\n",
+    }
+  })
+}
+
+test "a shard that may not be read isn't lost" with scenarios {
+  with_three_shards(shard => {
+    published = fetch_index()
+    inflict(:removed, published.shards[0])
+    main_host().edit_disk(machine => { machine.denied = [path_of(shard)] })
+    expect repair([put_bare("g")]) == CommandResult {
+      exit_code: 3,
+      stderr: "shardfeed: \"{path_of(shard)}\": access is denied\n",
+    }
+
+    expect fetch_index() == published
+  })
+}
+
+test "whatever fails, a repair keeps the intact shards' products and can be repeated"
+    with scenarios {
+  set_time_limit(120s)
+  with_three_shards(shard => {
+    published = fetch_index()
+    inflict(:altered, shard)
+    inflict(:removed, published.shards[2])
+
+    // The first gives the same shards again, and the second takes a switch.
+    last_id: Str = each("e", "g")
+    lines = [put_bare("c"), put_bare(last_id)]
+    outcome = simulate(() => repair(lines))
+    if outcome.exit_code == 0 or fetch_index() != published {
+      expect ids_in("feed") == "ac{last_id}"
+    }
+
+    expect repair(lines).exit_code == 0
+    main_host().power_loss()
+    main_host().start()
+    expect ids_in("feed") == "ac{last_id}"
+    expect fetch_index().generation == if last_id == "e" { 1 } else { 2 }
+    expect_no_leftovers(1h)
+  })
+}
+
+test "after a repair, a partner reads what a plain map holds without the lost products" (
+  sizes: [model.SomeSize; 13],
+  fates: [Fate?; 13],
+  steps: List<(Id, Edit)>,
+) with scenarios {
+  with_feed(() => {
+    var plain = Model.new()
+    _ = send(plain.apply(Id.all.map(id => (id, Edit.put(sizes[Int(id)])))).lines)
+
+    (earlier, was) = (fetch_index(), plain.catalog())
+    var lost = List<partner.Listed>()
+    for at, shard in earlier.shards {
+      fate = fates[at] else :intact
+      if fate is :intact { continue }
+      inflict(fate, shard)
+      plain.lose(shard.first_id, shard.last_id)
+      lost.push(shard)
+    }
+
+    sent = plain.apply(steps)
+    outcome = repair(sent.lines)
+    expect outcome.exit_code == if sent.refused.is_empty() { 0 } else { 1 }
+    expect run_command("verify feed").exit_code == 0
+
+    (published, wanted) = (fetch_index(), plain.catalog())
+    expect fetch_catalog(published).entry_list() == wanted.entry_list()
+    changed = (was.keys() + wanted.keys()).filter(id => was.get(id) != wanted.get(id))
+    expect_stable(earlier.shards, published.shards, changed)
+
+    reports = outcome.stderr.lines()
+    expect reports.size == lost.size + sent.refused.size
+    for at, shard in lost {
+      put_back = wanted.count((id, _) => shard.first_id <= id <= shard.last_id)
+      expect reports[at].starts_with("shardfeed: lost {shard.name}: ids ")
+      expect reports[at].ends_with(", {shard.products} held, {put_back} put back")
+    }
+  })
+}
+
+test "two repairs at once act as if one ran after the other" with scenarios {
+  set_time_limit(120s)
+  with_three_shards(shard => {
+    inflict(:removed, shard)
+    write_file("batch", put_bare("d"))
+    write_file("other", put_bare("c"))
+    outcomes = simulate(
+      only: [],
+      () => tasks.map(["batch", "other"], file => run_command("apply feed {file} --repair")),
+    )
+    expect outcomes.all(outcome => outcome.exit_code == 0)
+    expect outcomes.count(outcome => outcome.stderr.contains("lost")) == 1
+    expect ids_in("feed") == "acde"
+  })
+}

@@ -137,3 +137,8 @@ pub fn Model.catalog(self) -> Catalog {
 
   catalog
 }
+
+// The products from the first id to the last are lost.
+pub fn Model.lose(edit self, first_id: Str, last_id: Str) {
+  @items.retain((id, _) => not (first_id <= id.text <= last_id))
+}

@@ -1,6 +1,7 @@
 #!/bin/sh
 set -eu
-# Loads two million products into the built program, changes one, and then deletes nearly all.
+# Loads two million products into the built program, changes one, repairs a shard, and then deletes
+# nearly all.
 
 expect_match() { case "$1" in $2) ;; *) echo "expected '$2', but got '$1'"; exit 1 ;; esac; }
 
@@ -18,6 +19,11 @@ expect_match "$("$PROGRAM" cat feed | cut -d '"' -f 4 | cksum)" "$(seq -w 0 1999
 
 echo '{"op":"put_variant","id":"1234567","variant":{"sku":"M"}}' > one.jsonl
 expect_match "$("$PROGRAM" apply feed one.jsonl)" "* kept, 1 new, 1 retired)"
+
+# A repair finds the one lost shard among them all.
+mv "$(ls -d feed/public/shards/* | head -n 1)" lost.jsonl
+summary=$(sed 's/.*/{"op":"put","product":&}/' lost.jsonl | "$PROGRAM" apply feed - --repair)
+expect_match "$summary" "generation 2: 2,000,000 products in * kept, 0 new, 0 retired)"
 
 summary=$(awk 'BEGIN {
   for (i = 0; i < 2000000; i++) if (i % 1000) printf "{\"op\":\"delete\",\"id\":\"%07d\"}\n", i

@@ -55,7 +55,8 @@
 - Each shard of a replaced feed gets that feed's whole grace period, from the first run after the
   move. `recover` doesn't count a shard as still in grace while it's in the index.
 - An intact copy with the same name mends a lost shard. When `apply` stops for one at its first
-  check, it doesn't recover either, so nothing is removed.
+  check, it doesn't recover either, so nothing is removed. If the whole `shards` folder is gone,
+  `apply` makes an empty one, and every shard is missing.
 - To `--repair`, a shard is damaged if `verify` would say so, even if it's the index's entry that's
   wrong. A link or a folder in a shard's place can't be read, so it isn't lost until it's removed.
 - A lost shard keeps its range of ids during the repair, so its neighbors are only rewritten as

@@ -77,7 +77,7 @@ fn leads_to(path: Path, folder: io.Folder) -> Bool {
 }
 
 // Waits for other writers. It's an flock, so the kernel releases it however the run ends.
-pub fn lock(path: Path) -> LockedFeed {
+pub fn lock(path: Path, remakes_shard_folder: Bool = false) -> LockedFeed {
   claim if succeeds {
     any io.Folder.lock(folder, _, is_shared) returned _ { folder == result.top and not is_shared }
   }
@@ -94,6 +94,10 @@ pub fn lock(path: Path) -> LockedFeed {
       (top, held, io.Folder.open_to_edit(public_folder(path)))
     } catch io.Error { reason: :missing, .. } {
       fail Problem.not_a_feed(path.display())
+    }
+
+    if remakes_shard_folder and not public.exists("shards") and public.exists(index_file) {
+      public.make_folders("shards")
     }
 
     shards = io.Folder.open_to_edit(shard_folder(path))

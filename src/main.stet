@@ -22,7 +22,7 @@ claim never uses files except [
 ]
 
 // A run takes the lock once, so no other writer can come between its reading and its publishing.
-claim before disk.lock(_) { disk.lock never called }
+claim before disk.lock(_, _) { disk.lock never called }
 
 // A switch starts from the index and the ledger that the latest recovery left.
 claim before disk.publish(_, state, _) {
@@ -148,7 +148,8 @@ fn update(path: Path, take changes: List<Change>, mode: Mode) -> Outcome {
     }
   }
 
-  feed = disk.lock(path)
+  // Shards that went with their whole folder are lost like any others.
+  feed = disk.lock(path, remakes_shard_folder: true)
   if not mode.repair {
     disk.check_shards(feed.served, disk.read_index(feed.served).shards)
   }

@@ -761,6 +761,18 @@ test "a lost shard's ids are quoted as in a refusal" with scenarios {
   })
 }
 
+test "a feed that has lost its whole folder of shards can be repaired" with scenarios {
+  with_three_shards(_ => {
+    published = fetch_index()
+    main_host().run_function(() => io.remove_tree("feed/public/shards"))
+    expect send([]) == needs_repair(published.shards)
+
+    main_host().run_function(() => io.remove_tree("feed/public/shards"))
+    expect repair(["a", "c", "e"].map(id => put_bare(id))).exit_code == 0
+    expect fetch_index() == published and ids_in("feed") == "ace"
+  })
+}
+
 test "a shard that may not be read isn't lost" with scenarios {
   with_three_shards(shard => {
     published = fetch_index()

@@ -1,9 +1,11 @@
 # Notes
 
 ## Open questions
-- **What grace is owed for a replaced feed whose index is missing or damaged?** Only that index could
-  say. Here `inherit` warns, and takes it to be the new feed's period, which is right for a backup
-  but may be too short otherwise. Failing instead would stop a backup from being restored.
+- **What grace is owed for a replaced feed whose index is missing or damaged?** Only that index
+  could say. Here `inherit` warns, and takes it to be the new feed's period, which is right for a
+  backup but may be too short otherwise. Failing instead would stop a backup from being restored.
+- **Should a repair's report outlast a crash?** Here it's printed after the switch. If the run dies
+  in between, a repeat finds nothing lost, so nobody is told which ranges of ids were dropped.
 
 ## Rules that always hold
 1. Whichever index a partner reads, it gives them each product exactly once, with all its variants.

@@ -105,6 +105,10 @@ There's no feed between those two moves. If `feed` is a link, end with `ln -sfn 
 which leaves no gap. The new feed has its own `generation`, which may be lower, and doesn't get the
 batches that ran before the lock was taken. Hold the lock while you make a backup, too.
 
+If the old feed has lost its folders, first run `mkdir -p feed/public/shards`. If its index is
+missing or damaged, `inherit` warns, and takes its grace period to be the new feed's. Don't delete
+`retired.json` afterward, since that's where the old promises are kept.
+
 ## Size and speed
 A run holds its batch, the index and a few shards in memory. With three million products (an 855 MB
 batch), the first load took 15 s and 2 GB, and deleting one product took 0.06 s and 23 MB. To use
@@ -168,6 +172,6 @@ Only tested:
   one, and that it can be killed and repeated. Generated damage is compared with the plain model.
  when another takes its place. This is tried at each file operation.
 - That the steps under "Replacing a feed" bring every intact shard along, and keep the promises of
-  earlier indexes. A script runs them as they're written there, on damaged feeds and several in a row.
+  earlier indexes. A script runs them as written there, on damaged feeds and several in a row.
 - That grace holds over a long history. Each simulated one has 150 random events: batches, waits,
   crashes, reboots and changes of date. After each, a partner fetches every index that's in grace.

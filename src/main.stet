@@ -244,6 +244,12 @@ fn verify(path: Path) -> u8 {
 
 // The steps in README.md hold the lock of the feed that's replaced, until they've moved it.
 fn inherit(path: Path, replaced_path: Path) -> u8 {
+  // It goes by the old feed's own index, if that can be read.
+  claim before disk.inherit(_, from, promised) {
+    (last disk.read_index(from) returned found and found == promised)
+      or disk.read_index(from) failed _
+  }
+
   replaced = disk.open(replaced_path)
   feed = disk.lock(path)
   own = disk.read_index(feed.served)

@@ -74,6 +74,22 @@ replace_feed
 sleep 2
 expect_equal "$("$PROGRAM" recover feed)" "0 shards removed, 3 still in grace"
 
+begin_case "the feed is a link"
+make_feed first 40 1h
+ln -s first feed
+make_feed new 100 0s
+sh -ec "$(printf '%s\n' "$steps" | sed 's/mv -T feed old && mv -T new feed/ln -sfn new feed/')"
+expect_equal "$(readlink feed)" new
+expect_equal "$("$PROGRAM" recover feed)" "0 shards removed, 3 still in grace"
+
+begin_case "a backup is restored over a feed that has lost its public folder"
+make_feed feed 40 1h
+cp -a feed new
+rm -r feed/public
+mkdir -p feed/public/shards
+replace_feed
+expect_equal "$("$PROGRAM" verify feed)" "generation 1: 3 products in 3 shards, all intact"
+
 leave_shard() {
   case $1 in
     altered) echo "$line_of_c" | tr c x > "$2" ;;

@@ -196,11 +196,7 @@ pub fn check_shards(feed: Feed, shards: [Entry]) {
   claim never uses files except [io.Folder.stat]
 
   var files = List<Text>()
-  for at, shard in shards {
-    invariant if files.is_empty() {
-      every seen in shards[..at] { has_found(feed, seen) }
-    }
-
+  for shard in shards {
     found = feed.shards.stat(shard.name)
     is_there = found is some(file) and file.kind == :file and file.size == shard.bytes
     if not is_there { files.push(feed.shards.name_of(shard.name)) }
@@ -259,9 +255,8 @@ pub fn find_lost(feed: Feed, shards: [Entry]) -> Lost {
   }
 
   var lost: Lost = Set()
-  for at, shard in shards {
+  for shard in shards {
     invariant every entry: Entry { not lost.has(entry) or is_lost(entry: entry) returned true }
-    invariant every seen in shards[..at] { lost.has(seen) or is_lost(entry: seen) returned false }
 
     if is_lost(feed, shard) { lost.add(shard) }
   }

@@ -112,7 +112,7 @@ missing or damaged, `inherit` warns, and takes its grace period to be the new fe
 ## Size and speed
 A run holds its batch, the index and a few shards in memory. With three million products (an 855 MB
 batch), the first load took 15 s and 2 GB, and deleting one product took 0.06 s and 23 MB. To use
-less memory, load a catalog in several batches.
+less memory, load a catalog in several batches. A repair took about 1 s more, to read every shard.
 
 ## What's proved, and what isn't
 Proved, for every input:
@@ -136,8 +136,9 @@ Proved, for every input:
   the date or rebooting can't make the count run fast.
 - Recovery never removes a shard that's in the index, or that's recorded as having grace left. If it
   succeeds, it has removed every other shard that it found.
-- `inherit` removes nothing, and only saves a shard under the SHA-256 of its contents. It records at
-  least the old index's grace period for each of its shards, and no later switch shortens that.
+- `inherit` removes nothing, and only saves a shard under the SHA-256 of its contents. If it can
+  read the old index, it records at least that grace period for each of its shards, and no later
+  switch shortens that.
 - `init` never replaces an index, or writes an empty one where it finds shards. It only succeeds
   once it has saved an index, or found one with the same settings.
 - `verify` only passes a feed once it has read every shard of the index, and found it as described.
@@ -158,7 +159,7 @@ Where the proofs stop:
 
 Checked at run time: each index that's read is checked for sizes and overlaps, and each shard that's
 read for its hash, its order and its entry. Just before a switch, each shard of the new index is
-checked to be there with its stated size, and it's proved that no switch skips that.
+checked to be there with its stated size, and it's proved that none is published unchecked.
 
 Only tested:
 - Reading and writing JSON, several changes to one product in a batch, changes to single variants,
@@ -170,7 +171,7 @@ Only tested:
   file operation, and the built program is also killed at random while a partner reads.
 - That an intact shard passes `verify`'s check, what a repair prints, that `verify` passes after
   one, and that it can be killed and repeated. Generated damage is compared with the plain model.
- when another takes its place. This is tried at each file operation.
+- That a run stays in one feed when another takes its place. This is tried at each file operation.
 - That the steps under "Replacing a feed" bring every intact shard along, and keep the promises of
   earlier indexes. A script runs them as written there, on damaged feeds and several in a row.
 - That grace holds over a long history. Each simulated one has 150 random events: batches, waits,

@@ -1,26 +1,27 @@
 # Notes
 
 ## Open questions
-- **What grace is owed for a replaced feed whose index is missing or damaged?** Only that index
-  could say. Here `inherit` warns, and takes it to be the new feed's period, which is right for a
-  backup but may be too short otherwise. Failing instead would stop a backup from being restored.
-- **Should a repair's report outlast a crash?** Here it's printed after the switch. If the run dies
-  in between, a repeat finds nothing lost, so nobody is told which ranges of ids were dropped.
+- **How does a caller of `changes` learn the state that it reached?** It prints only the steps'
+  lines, and the index may be switched just before or after it runs. Here README.md has the caller
+  hold the feed's lock while it runs `changes` and reads the index.
 
 ## Rules that always hold
 1. Whichever index a partner reads, it gives them each product exactly once, with all its variants.
-2. No shard is over the size limit. A product that can't fit in one is refused.
-3. A shard's name never refers to different contents.
-4. A partner can fetch every shard of an index for the grace period that it promised, counted from
-   when that index or its whole feed was replaced.
+2. No shard or change file is over the size limit. A product that can't fit in a shard is refused.
+3. The name of a shard or a change file never refers to different contents.
+4. A partner can fetch every shard and change file of an index for the grace period that it
+   promised, counted from when that index or its whole feed was replaced.
 5. A shard that a batch doesn't change keeps its name, unless it's joined to a small neighbor.
 6. A run publishes all that it accepted or nothing, whatever crashes and whatever else is running.
-7. Recovery leaves no shard behind that no partner can need.
+7. Recovery leaves no shard or change file behind that no partner can need.
 8. A run only changes the feed that it locked, even if another takes its place meanwhile.
-9. Replacing a feed as README.md says harms no intact shard.
-10. `apply` never publishes an index that names a shard that's missing or has the wrong size.
+9. Replacing a feed as README.md says harms no intact shard or change file.
+10. `apply` never publishes an index that names a file that's missing or has the wrong size.
 11. A product only disappears if its batch deletes it, or if `--repair` finds its shard lost.
 12. `verify` passes after a repair that exits with 0 or 1. A repair can be killed and repeated.
+13. A partner who has the catalog of a step's `from`, and applies that step and all later ones, has
+    exactly the catalog in that index's shards, even after refusals, crashes, repairs and restores.
+14. Shards come out the same whatever `--keep-changes` is.
 
 ## Other rules
 - A refusal doesn't stop its batch. The product stays as it was last published.
@@ -32,8 +33,8 @@
   some other space is freed.
 - A feed may be replaced by hand. Rule 4 then depends on the steps in README.md.
 - Writers are on one machine.
-- `init` fixes the size limit and the grace period. Run again, it does nothing if they're the same,
-  and fails if they aren't. It also fails in a folder that has shards but no index.
+- `init` fixes the size limit, the grace period and `--keep-changes`. Run again, it does nothing if
+  they're the same, and fails if they aren't. It also fails in a folder with shards but no index.
 - A product's size is its compact JSON and a newline. 1MB is 1,000,000 bytes, and 1MiB is 1,048,576.
 - Ids and skus are strings that aren't empty, and are compared byte by byte.
 - Members are published in order of name. Numbers keep their spelling, and variants their order.
@@ -45,7 +46,13 @@
 - Deleting a product or a variant that isn't there does nothing.
 - `put_variant` is refused if there's no such product, but is ignored if its own batch deleted it.
 - A new variant goes last. One that a batch deletes and puts back keeps its place.
-- A batch that changes nothing leaves the index and its generation alone.
+- A batch that changes nothing leaves the index and its generation alone, unless it's a repair that
+  drops steps. So an index from before `--keep-changes` only gains its new members at its next
+  generation. `changes` works out its state meanwhile.
+- An index is damaged if its `state` isn't that of its shards.
+- A change file that's listed twice counts twice toward the steps' total size.
+- Each change file is filled before the next is begun. If a deletion's line can't fit in one, which
+  takes a shard that was made by hand, the index lists no steps.
 - A shard that's over the limit is split into about equal parts, which aim for at most three
   quarters of the limit. Neighbors are joined if together they fit in three quarters. No shard is
   empty.
@@ -62,7 +69,10 @@
 - To `--repair`, a shard is damaged if `verify` would say so, even if it's the index's entry that's
   wrong. A link or a folder in a shard's place can't be read, so it isn't lost until it's removed.
 - A lost shard keeps its range of ids during the repair, so its neighbors are only rewritten as
-  rule 5 allows. The lost shards are printed after the switch, and before any refusals.
+  rule 5 allows.
+- A repair prints the lost shards, then the lost change files, and then any refusals. That's after
+  the switch, so if it dies in between, neither it nor a repeat prints them.
+- A repair drops a lost change file's steps even if it happens to write that file again.
 - Recovery leaves a file alone unless it's named like a shard or like one of its temporary files.
 - New files follow the umask. `public` and `shards` may be links, but not out of the feed's folder.
-  The index, the ledger and a shard can't be links.
+  The index, the ledger, a shard and a change file can't be links.

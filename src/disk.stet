@@ -121,7 +121,9 @@ pub fn create(path: Path, empty: Index) {
   // If it succeeds, there's an index with these settings.
   claim if succeeds {
     save_index(next: empty) returned _ or any read_index(_) returned found {
-      found.max_shard_bytes == empty.max_shard_bytes and found.grace == empty.grace
+      found.max_shard_bytes == empty.max_shard_bytes
+        and found.grace == empty.grace
+        and found.keep_changes == empty.keep_changes
     }
   }
 
@@ -138,7 +140,9 @@ pub fn create(path: Path, empty: Index) {
 
   if feed.served.public.exists(index_file) {
     found = read_index(feed.served)
-    if found.max_shard_bytes != empty.max_shard_bytes or found.grace != empty.grace {
+    if found.max_shard_bytes != empty.max_shard_bytes
+        or found.grace != empty.grace
+        or found.keep_changes != empty.keep_changes {
       fail Problem.other_settings(path.display())
     }
 
@@ -161,9 +165,12 @@ pub fn read_index(feed: Feed) -> Index {
     fail Problem.not_a_feed(feed.path.display())
   }
 
-  json.decode_saved<Index>(saved) catch e {
+  found = json.decode_saved<Index>(saved) catch e {
     fail Problem.damaged(feed.public.name_of(index_file), "{e}")
   }
+
+  if found.flaw() is some(flaw) { fail Problem.damaged(feed.public.name_of(index_file), flaw) }
+  found
 }
 
 fn save_index(feed: LockedFeed, next: Index) {

@@ -1,10 +1,18 @@
 // The index that partners read first. It names each shard, and the range of product ids in it.
+// It also lists the steps by which a partner can catch up from an earlier index.
+import codec
 import json { Json }
+import sha256
 import time
 
 pub type SizeLimit = Size where it > 0
 pub type GracePeriod = time.Seconds where it >= 0s, "can't be negative"
+pub type StepLimit = Int where it >= 0, "can't be negative"
 pub type ShardName = Text where is_shard_name(it), "isn't a shard's name"
+
+pub type State = Text
+  where it.size == 64 and it.bytes.all(byte => byte is '0'..='9' | 'a'..='f'),
+    "has to be 64 lower-case hex digits"
 
 // Whether this is a SHA-256 in lower-case hex, followed by ".jsonl".
 pub fn is_shard_name(name: Str) -> Bool {
@@ -17,11 +25,30 @@ pub data Entry { name: ShardName, first_id: Text, last_id: Text, products: Size,
 // The shards that a repair takes as holding no products. There are none in any other run.
 pub type Lost = Set<Entry>
 
+pub data ChangeFile { name: ShardName, bytes: Size }
+
+// What changed in one generation, since the state before it.
+pub data Step { from: State, files: List<ChangeFile> }
+
+// A name stands for a shard's contents, so a state stands for one catalog, in any feed.
+fn state_of(shards: [Entry]) -> Text {
+  var names = ""
+  for shard in shards {
+    names.add(shard.name)
+    names.push('\n')
+  }
+
+  codec.hex(sha256.sha256(names))
+}
+
 pub type Index {
   pub readonly generation: Size,
   pub readonly max_shard_bytes: SizeLimit,
   pub readonly grace: GracePeriod,
   pub readonly shards: List<Entry>,
+  pub readonly keep_changes: StepLimit = 0,
+  saved_state: State? = none,  // Earlier versions didn't write one.
+  pub readonly steps: List<Step> = [],
 }
   claim every shard in @shards { shard.bytes <= @max_shard_bytes }, "a shard is over the size limit"
   claim every shard in @shards { shard.first_id <= shard.last_id }, "a shard's range is backward"
@@ -31,10 +58,38 @@ pub type Index {
 pub Index is Json {
   is_saved = true
   grace as "grace_seconds"
+  saved_state as "state"
+  steps as "changes"
 }
 
-pub fn Index.empty(max_shard_bytes: SizeLimit, grace: GracePeriod) -> Index {
-  Index { generation: 0, max_shard_bytes, grace, shards: [] }
+pub fn Index.empty(
+  max_shard_bytes: SizeLimit,
+  grace: GracePeriod,
+  keep_changes: StepLimit = 0,
+) -> Index {
+  Index {
+    generation: 0,
+    max_shard_bytes,
+    grace,
+    shards: [],
+    keep_changes,
+    saved_state: state_of([]),
+  }
+}
+
+pub fn Index.state(self) -> State { state_of(@shards) }
+
+// What's wrong with an index that has been read, besides what its type's claims rule out.
+pub fn Index.flaw(self) -> LogLine? {
+  if @saved_state is some(saved) and saved != @state() {
+    return "the state is wrong for its shards"
+  }
+
+  if @steps.any(step => step.files.any(file => file.bytes > @max_shard_bytes)) {
+    return "a change file is over the size limit"
+  }
+
+  none
 }
 
 // The shards are within the limit, and no id is in the range of two of them.
@@ -47,11 +102,12 @@ pub spec fn is_layout(shards: [Entry], limit: Int) -> Bool {
 pub fn Index.followed_by(self, take shards: List<Entry>) -> Index {
   proved require is_layout(shards, @max_shard_bytes)
   claim result.max_shard_bytes == @max_shard_bytes and result.grace == @grace
+  claim result.keep_changes == @keep_changes
   claim result.shards == old shards
   claim result.generation == @generation + if old shards == @shards { 0 } else { 1 }
 
-  generation = if shards == @shards { @generation } else { @generation + 1 }
-  Index { generation, max_shard_bytes: @max_shard_bytes, grace: @grace, shards }
+  if shards == @shards { return self }
+  Index { ..self, generation: @generation + 1, saved_state: state_of(shards), shards, steps: [] }
 }
 
 pub spec fn Index.lists(self, name: [u8]) -> Bool {

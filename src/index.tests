@@ -26,3 +26,18 @@ test "an index with an oversized shard, or a path for a name, can't be read" {
   expect index_of([("a", "b")], bytes: 101) fails json.Error { .. }
   expect index_of([("a", "b")], name: "../index.json") fails json.Error { .. }
 }
+
+test "an index that an earlier version wrote keeps no changes, and has a state all the same" {
+  earlier = index_of([("a", "b"), ("c", "d")])
+  expect earlier.keep_changes == 0 and earlier.steps.is_empty()
+  expect earlier.state() == codec.hex(sha256.sha256("{some_name}\n{some_name}\n"))
+}
+
+test "the wrong state, or an oversized change file, is a flaw in an index" {
+  empty = Index.empty(100, 1m, 2)
+  expect Index { ..empty, saved_state: "0".repeat(64) }.flaw() is not none
+
+  bytes: Size = each(100, 101)
+  step = Step { from: empty.state(), files: [ChangeFile { name: some_name, bytes }] }
+  expect (Index { ..empty, steps: [step] }.flaw() is none) == (bytes == 100)
+}

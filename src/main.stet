@@ -6,7 +6,7 @@ import settings
 import ./batch { Batch, Change, changes_ascend }
 import ./catalog { was_written }
 import ./disk
-import ./index { Index, Lost, SizeLimit }
+import ./index { Index, Lost, SizeLimit, StepLimit }
 import ./merging { Refusal }
 import ./rewriting { Loss }
 
@@ -64,6 +64,7 @@ type Command =
 data Policy {
   max_shard_size: Text = "10MB",  // the most that a shard may hold, such as 50000, 10MB or 4MiB
   grace: Period = 1h,             // how long an index's shards stay after it's replaced
+  keep_changes: StepLimit = 0,    // how many generations' changes to publish beside the shards
 }
 
 data Mode {
@@ -73,7 +74,11 @@ data Mode {
 type Period = Duration where it >= 0s, "can't be negative"
 
 Options is cli.Cli { command as "COMMAND" }
-Policy is cli.Cli { max_shard_size as "--max-shard-size SIZE" }
+
+Policy is cli.Cli {
+  max_shard_size as "--max-shard-size SIZE", keep_changes as "--keep-changes N"
+}
+
 Mode is cli.Cli
 
 const exit_refused: u8 = 1
@@ -89,7 +94,7 @@ BadLine is Shown {
 fn init(feed: Path, policy: Policy) -> u8 {
   bytes = settings.SizeBase.decimal.parse_size(policy.max_shard_size)
   if bytes is some(size) and SizeLimit.of(size) is some(limit) {
-    disk.create(feed, Index.empty(limit, policy.grace))
+    disk.create(feed, Index.empty(limit, policy.grace, policy.keep_changes))
     return 0
   }
 

@@ -31,19 +31,28 @@ test "init publishes an empty index, and never replaces one" with scenarios {
       expect run_command("init feed --max-shard-size 2KiB --grace 90s") == CommandResult {}
     }
 
-    expect run_command("init feed --max-shard-size 2KiB") == CommandResult {
+    others: Str = each("", " --grace 90s --keep-changes 1")
+    expect run_command("init feed --max-shard-size 2KiB{others}") == CommandResult {
       exit_code: 3,
       stderr: "shardfeed: \"feed\" is already a feed, with other settings\n",
     }
 
     expect read_file("feed/public/index.json")
-      == `{"generation":0,"max_shard_bytes":2048,"grace_seconds":90,"shards":[]}` + "\n"
+      == `{"generation":0,"max_shard_bytes":2048,"grace_seconds":90,"shards":[],"keep_changes":0,`
+        + `"state":"e3b0c44298fc1c149afbf4c8996fb92427ae41e4649b934ca495991b7852b855","changes":[]}`
+        + "\n"
   })
 }
 
 test "init refuses settings that make no sense" with scenarios {
   with_tool(() => {
-    for option in ["--max-shard-size 0", "--max-shard-size big", "--grace=-1s"] {
+    for option in [
+      "--max-shard-size 0",
+      "--max-shard-size big",
+      "--grace=-1s",
+      "--keep-changes=-1",
+      "--keep-changes 1.5",
+    ] {
       expect run_command("init feed {option}").exit_code == 2
     }
   })

@@ -1,7 +1,7 @@
 // A feed's folder. This is the only module that writes files.
 //
 //     public/index.json   the current index
-//     public/shards/      the shards
+//     public/shards/      the shards and the change files, which are written and retired alike
 //     retired.json        the ledger of grace periods, which partners don't need
 import file_changes
 import io
@@ -329,13 +329,9 @@ pub fn publish(feed: LockedFeed, state: Recovered, next: Index) {
   // The ledger is saved first, or a crash would make the shards of one of the two indexes look as
   // if never published.
   claim before save_index(_, _) {
-    last save_ledger(_, saved) returned _
-      and (every shard in state.index.shards {
-        next.lists(shard.name) or saved.switching.has(shard.name)
-      })
-      and every shard in next.shards {
-        state.index.lists(shard.name) or saved.switching.has(shard.name)
-      }
+    last save_ledger(_, saved) returned _ and every name: Text {
+      state.index.lists(name) == next.lists(name) or saved.switching.has(name)
+    }
   }
 
   // The grace periods of earlier switches go on as they were.

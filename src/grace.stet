@@ -1,4 +1,5 @@
 // Keeps track of the shards that a partner who read an earlier index may still fetch.
+// A change file counts as a shard here.
 import json { Json }
 import time
 import ./index { Index }
@@ -54,8 +55,10 @@ pub fn Ledger.holds(self, name: Str) -> Bool {
 // old index back after a partner has read the new one.
 pub fn Ledger.before_switch(self, from: Index, to: Index) -> Ledger {
   // Whichever index is there after a crash, the other one's shards are held.
-  claim every shard in from.shards { to.lists(shard.name) or result.switching.has(shard.name) }
-  claim every shard in to.shards { from.lists(shard.name) or result.switching.has(shard.name) }
+  claim every name: Text {
+    from.lists(name) == to.lists(name) or result.switching.has(name)
+  }
+
   claim every name in @switching { result.switching.has(name) }
   claim identical(result.grace_left, @grace_left) and result.as_of == @as_of
   claim identical(result.inherited, @inherited)
@@ -158,7 +161,10 @@ pub spec fn Ledger.left_at(self, name: Text, current: Index, now: Clocks) -> Dur
 
 // How long partners may need each shard of a feed, if it's replaced while it has this index.
 pub fn Ledger.owed(self, current: Index, now: Clocks) -> Map<Text, time.Seconds> {
-  claim every shard in current.shards { period_of(result, shard.name) >= current.grace }
+  claim every name: Text {
+    not current.lists(name) or period_of(result, name) >= current.grace
+  }
+
   claim every name: Text { period_of(result, name) >= @left_at(name, current, now) }
 
   empty = Index.empty(current.max_shard_bytes, current.grace)

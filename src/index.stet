@@ -98,8 +98,33 @@ pub spec fn is_layout(shards: [Entry], limit: Int) -> Bool {
     and every i in 1..shards.size { shards[i - 1].last_id < shards[i].first_id }
 }
 
-// The generation only goes up if the shards are different.
-pub fn Index.followed_by(self, take shards: List<Entry>) -> Index {
+// Steps are only worth listing while it's less to fetch them than the shards.
+pub spec fn are_worthwhile(steps: [Step], most: Int, shards: [Entry]) -> Bool {
+  steps.size <= most
+    and steps.sum(step => step.files.sum(file => file.bytes)) < shards.sum(shard => shard.bytes)
+}
+
+fn latest(steps: [Step], most: StepLimit, shards: [Entry]) -> [Step] {
+  // It drops the oldest steps, and no more of them than it has to.
+  claim result.size <= steps.size and result == steps[steps.size - result.size..]
+  claim result.size == 0 or are_worthwhile(result, most, shards)
+  claim result.size == steps.size
+    or not are_worthwhile(steps[steps.size - result.size - 1..], most, shards)
+
+  var first = steps.size, room = shards.sum(shard => shard.bytes)
+  while first > 0 and steps.size - first < most {
+    bytes = steps[first - 1].files.sum(file => file.bytes)
+    if bytes >= room { break }
+    room -= bytes
+    first -= 1
+  }
+
+  steps[first..]
+}
+
+// The generation only goes up if the shards are different. If there's then no step to them, the
+// earlier steps lead nowhere, and are dropped.
+pub fn Index.followed_by(self, take shards: List<Entry>, step: List<ChangeFile>? = none) -> Index {
   proved require is_layout(shards, @max_shard_bytes)
   claim result.max_shard_bytes == @max_shard_bytes and result.grace == @grace
   claim result.keep_changes == @keep_changes
@@ -107,17 +132,31 @@ pub fn Index.followed_by(self, take shards: List<Entry>) -> Index {
   claim result.generation == @generation + if old shards == @shards { 0 } else { 1 }
 
   if shards == @shards { return self }
-  Index { ..self, generation: @generation + 1, saved_state: state_of(shards), shards, steps: [] }
+  offered: List<Step> = if step is some(files) {
+    @steps + [Step { from: @state(), files }]
+  } else {
+    []
+  }
+
+  steps = latest(offered, @keep_changes, shards)
+  Index { ..self, generation: @generation + 1, saved_state: state_of(shards), steps, shards }
 }
 
 pub spec fn Index.lists(self, name: [u8]) -> Bool {
-  any shard in @shards { shard.name == name }
+  (any shard in @shards { shard.name == name }) or any step in @steps {
+    any file in step.files { file.name == name }
+  }
 }
 
+// The files that a partner may fetch. One of them can be both a shard and a change file.
 pub fn Index.names(self) -> Set<Text> {
   claim every name: Text { result.has(name) == @lists(name) }
 
   var names = Set<Text>()
   for shard in @shards { names.add(shard.name) }
+  for step in @steps {
+    for file in step.files { names.add(file.name) }
+  }
+
   names
 }

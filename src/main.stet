@@ -120,7 +120,7 @@ fn describe(current: Index) -> Text {
 }
 
 fn summary(was: Index, now: Index) -> Text {
-  earlier = was.names()
+  earlier = Set.of(was.shards.map(shard => shard.name[..]))
   kept = now.shards.count(shard => earlier.has(shard.name))
   turnover = "{kept} kept, {now.shards.size - kept} new, {was.shards.size - kept} retired"
   "{describe(now)} ({turnover})"

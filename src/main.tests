@@ -11,14 +11,15 @@ import server/scenarios {
 }
 import ./history { History, Interruption, interrupt_batch, most_operations, random_event }
 import ./model { Edit, Id, Model }
-import ./partner { delete, fetch_catalog, fetch_index, files_in, product_line, put }
+import ./partner { delete, fetch_catalog, fetch_index, files_in, follow_steps, product_line, put }
 
 fn with_tool(scene: fn()) { scenarios.run(main, autostart: false, scene) }
 
 // Starts with an empty feed, whose shards hold 200 bytes.
-fn with_feed(grace: Duration = 1m, scene: fn()) {
+fn with_feed(grace: Duration = 1m, keep_changes: Int = 0, scene: fn()) {
   with_tool(() => {
-    expect run_command("init feed --max-shard-size 200 --grace {grace}") == CommandResult {}
+    options = "--max-shard-size 200 --grace {grace} --keep-changes {keep_changes}"
+    expect run_command("init feed {options}") == CommandResult {}
     scene()
   })
 }
@@ -873,5 +874,75 @@ test "two repairs at once act as if one ran after the other" with scenarios {
     expect outcomes.all(outcome => outcome.exit_code == 0)
     expect outcomes.count(outcome => outcome.stderr.contains("lost")) == 1
     expect ids_in("feed") == "acde"
+  })
+}
+
+type FewSteps = Int where 0 <= it <= 4
+type FewEdits = List<(Id, Edit)> where it.size <= 8
+
+test "the steps are a plain model's, and the shards are as they'd be without them" (
+  keep_changes: FewSteps,
+  sizes: [model.SomeSize?; 13],
+  batches: [FewEdits; 6],
+) with scenarios {
+  set_time_limit(120s)
+  with_feed(keep_changes: keep_changes, () => {
+    expect run_command("init plain --max-shard-size 200").exit_code == 0
+    load = Id.all.filter_map(id => sizes[Int(id)].map(size => (id, Edit.put(size))))
+    var plain = Model.new(), catalogs = Map<Text, partner.Catalog>()
+    var wanted = List<(Text, List<Text>)>()
+    for at in 0..=batches.size {
+      (earlier, was) = (fetch_index(), plain.catalog())
+      lines = plain.apply(if at == 0 { load[..] } else { batches[at - 1][..] }).lines
+      expect send(lines) == run_command("apply plain -", input: lines.join("\n"))
+
+      published = fetch_index()
+      expect read_file("plain/public/index.json")?.contains(published.state) == true
+      if published.generation > earlier.generation {
+        wanted.push((earlier.state, plain.step_from(was)))
+      }
+
+      shard_bytes = published.shards.sum(shard => shard.bytes)
+      while not wanted.is_empty() {
+        step_bytes = wanted.sum(((_, files)) => files.join("").size)
+        if wanted.size <= keep_changes and step_bytes < shard_bytes { break }
+        _ = wanted.remove(0)
+      }
+
+      expect published.changes.map(step => (copy step.from, published.fetch_step(step))) == wanted
+      follow_steps(published, edit catalogs)
+    }
+
+    expect_no_leftovers(1m)
+  })
+}
+
+test "a step is only listed if it's smaller than the shards" with scenarios {
+  with_feed(keep_changes: 9, () => {
+    _ = send([put("a", 50), put("b", 60)])
+    _ = send([put("a", 60)])
+    _ = send([put("b", 61)])
+    expect fetch_index().changes.size == 1  // The two together are exactly as large.
+
+    _ = send([put("a", 70), put("b", 70)])
+    expect fetch_index().changes.is_empty()
+    expect files_in("feed/public/shards").size == 6  // That's four shards, and the first two steps.
+  })
+}
+
+test "a change file gets its grace period once it's neither listed nor a shard" with scenarios {
+  with_feed(keep_changes: 1, () => {
+    _ = send(["a", "b", "c"].map(id => put(id, 190)))
+    _ = send([put("a", 200), delete("b")])
+    retired = fetch_index()
+    expect retired.changes[0].files[0].name == retired.shards[0].name
+    wait(5m)
+    _ = send([put("d", 190)])
+    wait(59s)
+    expect run_command("recover feed").stdout == "0 shards removed, 1 still in grace\n"
+    expect retired.fetch_step(retired.changes[0]).size == 2
+    wait(2s)
+    expect run_command("recover feed").stdout == "1 shard removed, 0 still in grace\n"
+    expect ids_in("feed") == "acd"
   })
 }

@@ -138,6 +138,20 @@ pub fn Model.catalog(self) -> Catalog {
   catalog
 }
 
+// The contents of the change files that lead here from an earlier catalog.
+pub fn Model.step_from(self, was: Catalog) -> List<Text> {
+  now = @catalog()
+  var files = List<Text>()
+  for id in Id.all {
+    if was.get(id.text) == now.get(id.text) { continue }
+    line = (now.get(id.text) else (`{"deleted":"` + id.in_json + `"}`)) + "\n"
+    if files.is_empty() or files[files.size - 1].size + line.size > limit { files.push("") }
+    files[files.size - 1].add(line)
+  }
+
+  files
+}
+
 // The products from the first id to the last are lost.
 pub fn Model.lose(edit self, first_id: Str, last_id: Str) {
   @items.retain((id, _) => not (first_id <= id.text <= last_id))

@@ -7,10 +7,12 @@ import ./catalog {
   is_done_before, is_reported_before, others_are_intact, owns, products_at, products_of,
   shard_is_owned, survivors, was_written,
 }
+import ./differences
 import ./disk { LockedFeed }
 import ./index { Entry, Index, Lost, SizeLimit, is_layout }
 import ./merging { Refusal, adds_refusals, is_outcome }
 import ./product { Product, ids_ascend, product_with, total_bytes }
+import ./recording { Recording }
 import ./sizing
 
 // A shard of the next index.
@@ -171,6 +173,14 @@ pub Loss is Shown {
   }
 }
 
+// A first load's step would be as large as its shards, and nobody knows what a lost shard held.
+fn has_step(current: Index, lost: Lost) -> Bool {
+  current.keep_changes > 0 and not current.shards.is_empty() and lost.is_empty()
+}
+
+// `changed` is this shard's part of the step, if there's to be one.
+data Revision { pieces: List<Piece>, changed: List<Product> = [] }
+
 // Returns what takes the place of one shard, or of the whole feed if that has none.
 fn revise(
   feed: LockedFeed,
@@ -180,25 +190,27 @@ fn revise(
   take changes: List<Change>,
   edit refusals: List<Refusal>,
   edit losses: List<Loss>,
-) -> List<Piece> {
+) -> Revision {
   proved require changes_ascend(changes)
   proved require every change in changes { owns(current.shards, at, change.id) }
   claim if succeeds {
-    every piece in result { piece.fits(current.max_shard_bytes) }
+    every piece in result.pieces { piece.fits(current.max_shard_bytes) }
   }
 
   claim if succeeds {
-    every piece in result {
+    every piece in result.pieces {
       owns(current.shards, at, piece.first_id()) and owns(current.shards, at, piece.last_id())
     }
   }
 
   claim if succeeds {
-    every i in 1..result.size { result[i - 1].last_id() < result[i].first_id() }
+    every i in 1..result.pieces.size {
+      result.pieces[i - 1].last_id() < result.pieces[i].first_id()
+    }
   }
 
   claim if succeeds {
-    every piece in result {
+    every piece in result.pieces {
       if piece is :kept(entry) { current.shards.has(entry) and not lost.has(entry) }
     }
   }
@@ -206,7 +218,7 @@ fn revise(
   claim every files: Files {
     was = products_at(current.shards, lost, at, files)
     if succeeds and agrees_with_disk(files) {
-      is_outcome(contents_of(result, files), was, old changes, current.max_shard_bytes)
+      is_outcome(contents_of(result.pieces, files), was, old changes, current.max_shard_bytes)
         and adds_refusals(refusals, old refusals, was, old changes, current.max_shard_bytes)
     }
   }
@@ -214,7 +226,9 @@ fn revise(
   shard = current.shards.get(at)
   limit = current.max_shard_bytes
   is_lost = shard is some(listed) and lost.has(listed)
-  if shard is some(entry) and not is_lost and changes.is_empty() { return [:kept(entry)] }
+  if shard is some(entry) and not is_lost and changes.is_empty() {
+    return Revision { pieces: [:kept(entry)] }
+  }
 
   products: List<Product> = if shard is some(entry) and not is_lost {
     disk.read_shard(feed.served, entry)
@@ -223,10 +237,19 @@ fn revise(
   }
 
   merged = merging.apply(products, changes, limit, edit refusals)
-  if shard is some(entry) and not is_lost and merged == products { return [:kept(entry)] }
+  if shard is some(entry) and not is_lost and merged == products {
+    return Revision { pieces: [:kept(entry)] }
+  }
+
   if shard is some(entry) and is_lost {
     put_back = merged.count(product => entry.first_id <= product.id <= entry.last_id)
     losses.push(Loss { shard: entry, put_back })
+  }
+
+  changed: List<Product> = if has_step(current, lost) {
+    differences.between(products, merged)
+  } else {
+    []
   }
 
   var pieces = List<Piece>()
@@ -240,7 +263,7 @@ fn revise(
     pieces.push(:unwritten(part))
   }
 
-  pieces
+  Revision { pieces, changed }
 }
 
 // Writes the shards that the changes call for, and returns an index of them, not yet published.
@@ -288,7 +311,7 @@ pub fn rewrite(
   }
 
   limit = current.max_shard_bytes
-  var draft = Draft {}
+  var draft = Draft {}, step = Recording.new(limit)
   groups = route(changes, current.shards)
   spec routed = groups
   for at, group in take groups {
@@ -313,7 +336,9 @@ pub fn rewrite(
     proof group_is_owned(current.shards, limit, routed, old changes, at)
     proof shard_is_owned(current.shards, lost, limit, at)
 
-    pieces = revise(feed, current, lost, at, group, edit refusals, edit losses)
+    Revision { pieces, changed } =
+      revise(feed, current, lost, at, group, edit refusals, edit losses)
+    step.add(feed, changed)
     spec (so_far, added) = (draft, pieces)
     for done, piece in take pieces {
       invariant every entry: Entry {
@@ -347,5 +372,6 @@ pub fn rewrite(
 
   // Without this step, the proof takes a long search.
   prove is_layout(draft.written, limit) by { cases whole.last }
-  current.followed_by(draft.written)
+  change_files = if has_step(current, lost) { step.finish(feed) } else { none }
+  current.followed_by(draft.written, change_files)
 }

@@ -99,3 +99,11 @@ test "small shards are joined when the one between them is lost" {
   apart = three_shards().after([delete("b"), delete("l")])
   expect apart.repaired(Set.of([apart.shards[1]]), []).0.layout() == "dj"
 }
+
+test "no step is listed if a tombstone can't fit in a change file" {
+  (limit, steps): (SizeLimit, Int) = each((15, 0), (16, 2))
+  empty = Index.empty(limit, 1h, keep_changes: 9)
+  disk.create("feed", empty)
+  start = empty.after(["a", "b", "c", "d"].map(id => put(id, 11))).after([put("a", 12)])
+  expect start.steps.size == 1 and start.after([delete("b")]).steps.size == steps
+}

@@ -8,9 +8,9 @@ import io
 import json
 import unix { Process }
 import ./grace { Clocks, Ledger, longest, period_of }
-import ./index { Entry, Index, Lost, is_shard_name }
+import ./index { ChangeFile, Entry, Index, Lost, is_shard_name }
 import ./product { Product, ids_ascend }
-import ./shard { Shard, describes, file_of, name_for, products_in }
+import ./shard { Damage, Shard, changes_in, describes, file_of, name_for, products_in }
 
 pub type Problem =
   | not_a_feed(folder: Text)
@@ -47,14 +47,21 @@ spec fn has_saved(folder: io.Folder, file: [u8], contents: [u8]) -> Bool {
   }
 }
 
-pub spec fn has_found(feed: Feed, shard: Entry) -> Bool {
+spec fn has_found(feed: Feed, wanted: [u8], bytes: Int) -> Bool {
   any io.Folder.stat(place, name) returned found {
     place == feed.shards
-      and name == shard.name
+      and name == wanted
       and found is some(file)
       and file.kind == :file
-      and file.size == shard.bytes
+      and file.size == bytes
   }
+}
+
+pub spec fn has_found_all(feed: Feed, listing: Index) -> Bool {
+  (every shard in listing.shards { has_found(feed, shard.name, shard.bytes) })
+    and every step in listing.steps {
+      every file in step.files { has_found(feed, file.name, file.bytes) }
+    }
 }
 
 // What partners see of a feed. Its folders are held open, since the path may come to lead to
@@ -191,37 +198,57 @@ pub fn read_shard(feed: Feed, entry: Entry) -> List<Product> {
   }
 }
 
-// Each of these is missing, or has the wrong size.
-pub data MissingShards { files: List<Text> }
+// A file among the shards, unless it's missing or longer than it should be. Junk may be of any
+// size.
+fn read_bounded(feed: Feed, name: Str, bytes: Size) -> List<u8>? {
+  claim if succeeds and result is some(contents) { has_read(feed.shards, name, contents) }
 
-// It reads no shard's contents, so that a small batch stays fast.
-pub fn check_shards(feed: Feed, shards: [Entry]) {
-  claim if succeeds {
-    every shard in shards { has_found(feed, shard) }
-  }
-
-  claim never uses files except [io.Folder.stat]
-
-  var files = List<Text>()
-  for shard in shards {
-    found = feed.shards.stat(shard.name)
-    is_there = found is some(file) and file.kind == :file and file.size == shard.bytes
-    if not is_there { files.push(feed.shards.name_of(shard.name)) }
-  }
-
-  if not files.is_empty() { fail MissingShards { files } }
-}
-
-// A shard's file, unless it's missing or longer than its entry says. Junk may be of any size.
-fn read_bounded(feed: Feed, entry: Entry) -> List<u8>? {
-  claim if succeeds and result is some(contents) { has_read(feed.shards, entry.name, contents) }
-
-  feed.shards.read(entry.name, max_bytes: entry.bytes) catch io.Error {
-    reason: :missing | :too_large,
-    ..,
-  } {
+  feed.shards.read(name, max_bytes: bytes) catch io.Error { reason: :missing | :too_large, .. } {
     none
   }
+}
+
+// Returns its lines, without the last newline.
+pub fn read_changes(feed: Feed, file: ChangeFile) -> Text {
+  claim if succeeds {
+    any changes_in(contents, checked) returned lines {
+      checked == file and lines == result and has_read(feed.shards, file.name, contents)
+    }
+  }
+
+  path = feed.shards.name_of(file.name)
+  contents = feed.shards.read(
+    file.name,
+    max_bytes: file.bytes,
+  ) catch io.Error { reason: :too_large, .. } {
+    fail Problem.damaged(path, Damage.wrong_entry.message)
+  }
+
+  changes_in(contents, file) catch damage { fail Problem.damaged(path, damage.message) }
+}
+
+// Each of these is missing, or has the wrong size.
+pub data MissingFiles { files: Set<Text> }
+
+fn has_size(feed: Feed, name: Str, bytes: Size) -> Bool {
+  feed.shards.stat(name) is some(file) and file.kind == :file and file.size == bytes
+}
+
+// It reads no file's contents, so that a small batch stays fast.
+pub fn check_files(feed: Feed, listing: Index) {
+  claim if succeeds { has_found_all(feed, listing) }
+  claim never uses files except [io.Folder.stat]
+
+  var files = Set<Text>()
+  for shard in listing.shards {
+    if not has_size(feed, shard.name, shard.bytes) { files.add(feed.shards.name_of(shard.name)) }
+  }
+
+  for file in listing.change_files() {
+    if not has_size(feed, file.name, file.bytes) { files.add(feed.shards.name_of(file.name)) }
+  }
+
+  if not files.is_empty() { fail MissingFiles { files } }
 }
 
 fn is_lost(feed: Feed, entry: Entry) -> Bool {
@@ -244,7 +271,7 @@ fn is_lost(feed: Feed, entry: Entry) -> Bool {
     }
   }
 
-  contents = read_bounded(feed, entry) else return true
+  contents = read_bounded(feed, entry.name, entry.bytes) else return true
   _ = products_in(contents, entry) catch _ { return true }
   false
 }
@@ -289,7 +316,7 @@ pub fn write_shard(feed: LockedFeed, products: [Product]) -> Entry {
   }
 
   shard = Shard.of(products)
-  is_there = read_bounded(feed.served, shard.entry) == shard.contents
+  is_there = read_bounded(feed.served, shard.entry.name, shard.entry.bytes) == shard.contents
   if not is_there { feed.served.shards.save(shard.entry.name, shard.contents) }
   shard.entry
 }

@@ -142,6 +142,15 @@ pub fn Index.followed_by(self, take shards: List<Entry>, step: List<ChangeFile>?
   Index { ..self, generation: @generation + 1, saved_state: state_of(shards), steps, shards }
 }
 
+// Each is given once, though several steps may list it.
+pub fn Index.change_files(self) -> List<ChangeFile> {
+  claim every file: ChangeFile {
+    result.has(file) == any step in @steps { step.files.has(file) }
+  }
+
+  Set.of(@steps.flat_map(step => step.files)).keys()
+}
+
 pub spec fn Index.lists(self, name: [u8]) -> Bool {
   (any shard in @shards { shard.name == name }) or any step in @steps {
     any file in step.files { file.name == name }
@@ -154,9 +163,6 @@ pub fn Index.names(self) -> Set<Text> {
 
   var names = Set<Text>()
   for shard in @shards { names.add(shard.name) }
-  for step in @steps {
-    for file in step.files { names.add(file.name) }
-  }
-
+  for file in @change_files() { names.add(file.name) }
   names
 }

@@ -44,10 +44,8 @@ claim before disk.publish(_, state, next) {
     and after disk.write_shard(_, _) returned _ { disk.recover never called }
 }
 
-// This run has seen each of them, with its stated size.
-claim before disk.publish(feed, _, next) {
-  every shard in next.shards { disk.has_found(feed.served, shard) }
-}
+// This run has seen each of its shards and change files, with its stated size.
+claim before disk.publish(feed, _, next) { disk.has_found_all(feed.served, next) }
 
 // Publishes a product catalog as size-limited shards, and rewrites only those that change.
 data Options { command: Command }
@@ -58,7 +56,7 @@ type Command =
   | apply(feed: cli.File, changes: cli.FileOrDash, Mode)
   | recover(feed: cli.File)  // remove the shards that no partner can need
   | cat(feed: cli.File)  // print every product, as a partner would read them
-  | verify(feed: cli.File)  // check every shard against the index
+  | verify(feed: cli.File)  // check every shard and change file against the index
   | inherit(feed: cli.File, replaced: cli.File)  // ready FEED to take the place of REPLACED
 
 data Policy {
@@ -155,9 +153,7 @@ fn update(path: Path, take changes: List<Change>, mode: Mode) -> Outcome {
 
   // Shards that went with their whole folder are lost like any others.
   feed = disk.lock(path, remakes_shard_folder: true)
-  if not mode.repair {
-    disk.check_shards(feed.served, disk.read_index(feed.served).shards)
-  }
+  if not mode.repair { disk.check_files(feed.served, disk.read_index(feed.served)) }
 
   state = disk.recover(feed)
   lost: Lost = if mode.repair { disk.find_lost(feed.served, state.index.shards) } else { Set() }
@@ -166,7 +162,7 @@ fn update(path: Path, take changes: List<Change>, mode: Mode) -> Outcome {
 
   var outcome = Outcome { summary: summary(state.index, next), losses, refusals }
   if next != state.index {
-    disk.check_shards(feed.served, next.shards)  // One may have been lost while the batch ran.
+    disk.check_files(feed.served, next)  // One may have been lost while the batch ran.
     disk.publish(feed, state, next)
     _ = disk.recover(feed) catch e { outcome.cleanup_problem = "{e}" }
   }
@@ -179,9 +175,9 @@ fn apply(feed: Path, file: Path?, mode: Mode) -> u8 {
   claim if succeeds and result == 0 { last update returned outcome and outcome.refusals.is_empty() }
 
   changes = read_batch(file) catch e { return io.report(exit_bad_input, "shardfeed: {e}") }
-  outcome = update(feed, changes, mode) catch disk.MissingShards(missing) {
-    for shard in missing.files {
-      Log.line("shardfeed: {shard} is missing or has the wrong size")
+  outcome = update(feed, changes, mode) catch disk.MissingFiles(missing) {
+    for name in missing.files {
+      Log.line("shardfeed: {name} is missing or has the wrong size")
     }
 
     Log.line("shardfeed: nothing was published. Restore each from a copy, or use apply --repair")
@@ -222,29 +218,34 @@ fn cat(path: Path) -> u8 {
   0
 }
 
-// It reports every bad shard, and not just the first.
+// It reports every bad file, and not just the first.
 fn verify(path: Path) -> u8 {
   claim never uses files except [files.read]
 
-  // It passes a feed exactly if every shard of its index reads back intact.
+  // It passes a feed exactly if every file of its index reads back intact.
   claim if succeeds and result == 0 {
     last disk.read_index returned current
       and every shard in current.shards { disk.read_shard(entry: shard) returned _ }
+      and every file in current.change_files() { disk.read_changes(file: file) returned _ }
   }
 
-  claim if succeeds and result != 0 { disk.read_shard failed _ }
+  claim if succeeds and result != 0 { disk.read_shard failed _ or disk.read_changes failed _ }
 
   feed = disk.open(path)
   current = disk.read_index(feed)
-  var exit_code: u8 = 0
+  var problems = Map<Text, LogLine>()  // These are by name, since a shard may be a change file too.
   for entry in current.shards {
-    _ = disk.read_shard(feed, entry) catch e {
-      exit_code = io.report(exit_failed, "shardfeed: {e}")
-    }
+    _ = disk.read_shard(feed, entry) catch e { problems[entry.name] = "{e}" }
   }
 
-  if exit_code == 0 { Console.print("{describe(current)}, all intact") }
-  exit_code
+  for file in current.change_files() {
+    _ = disk.read_changes(feed, file) catch e { problems[file.name] = "{e}" }
+  }
+
+  for _, problem in problems { Log.line("shardfeed: {problem}") }
+  if not problems.is_empty() { return exit_failed }
+  Console.print("{describe(current)}, all intact")
+  0
 }
 
 // The steps in README.md hold the lock of the feed that's replaced, until they've moved it.

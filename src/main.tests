@@ -629,7 +629,11 @@ fn with_three_shards(scene: fn(partner.Listed)) {
 
 // How apply ends if these shards are missing or have the wrong size.
 fn needs_repair(shards: [partner.Listed]) -> CommandResult {
-  lines = shards.map(shard => "shardfeed: \"{path_of(shard)}\" is missing or has the wrong size\n")
+  stopped_by(shards.map(shard => path_of(shard)))
+}
+
+fn stopped_by(paths: [Text]) -> CommandResult {
+  lines = paths.map(path => "shardfeed: \"{path}\" is missing or has the wrong size\n")
   advice = "shardfeed: nothing was published. Restore each from a copy, or use apply --repair\n"
   CommandResult { exit_code: 3, stderr: lines.join("") + advice }
 }
@@ -644,8 +648,9 @@ test "a batch isn't published while a shard that it doesn't touch is missing" wi
 
 type Fate = intact | removed | emptied | cut | grown | altered
 
-fn inflict(fate: Fate, shard: partner.Listed) {
-  path = path_of(shard)
+fn inflict(fate: Fate, shard: partner.Listed) { spoil(fate, path_of(shard)) }
+
+fn spoil(fate: Fate, path: Str) {
   contents = read_file_bytes(path) else panic("a shard is missing")
   match fate {
     :intact => {}
@@ -653,7 +658,8 @@ fn inflict(fate: Fate, shard: partner.Listed) {
     :emptied => write_file(path, "")
     :cut => write_file(path, contents[..contents.size - 1])
     :grown => write_file(path, concat([contents, "\n"]))
-    :altered => write_file(path, contents.replace("variants", "VARIANTS"))
+    :altered =>
+      write_file(path, contents.replace("variants", "VARIANTS").replace("deleted", "DELETED"))
   }
 }
 
@@ -944,5 +950,88 @@ test "a change file gets its grace period once it's neither listed nor a shard" 
     wait(2s)
     expect run_command("recover feed").stdout == "1 shard removed, 0 still in grace\n"
     expect ids_in("feed") == "acd"
+  })
+}
+
+const first_state = "e400af307f6fe33289770123f6c76fd91dc7becaa1f8c21c396d3da367a6f2be"
+const second_state = "bd4774e118035c141eb65749880ffa516862d576af1d73e61e7b7291b6a6a992"
+const new_c: Text = `{"id":"c","n":1,"variants":[]}`
+
+// Starts with a step that changes c and deletes e, and one that puts e back and deletes i. Passes
+// on the paths of those four lines' files, of which the first and the third are shards too.
+fn with_two_steps(scene: fn([Text])) {
+  with_tool(() => {
+    expect run_command("init feed --max-shard-size 40 --keep-changes 2") == CommandResult {}
+    expect send(["a", "c", "e", "g", "i"].map(id => put_bare(id))).exit_code == 0
+    expect send([
+      delete("e"),
+      `{"op":"put","product":` + new_c + `}`,
+      put_bare("a"),
+      delete("z"),
+      `{"op":"put_variant","id":"g","variant":{"sku":"extra-large"}}`,
+    ])
+      == CommandResult {
+        exit_code: 1,
+        stdout: "generation 2: 4 products in 4 shards (3 kept, 1 new, 2 retired)\n",
+        stderr: "shardfeed: refused g: it needs 46 bytes, and a shard holds 40\n",
+      }
+
+    expect send([delete("i"), put_bare("e")]) == CommandResult {
+      stdout: "generation 3: 4 products in 4 shards (3 kept, 1 new, 1 retired)\n",
+    }
+
+    files = fetch_index().changes.flat_map(step => step.files)
+    scene(files.map(file => "feed/public/shards/{file.name}"))
+  })
+}
+
+fn listed_states() -> List<Text> { fetch_index().changes.map(step => copy step.from) }
+
+test "an index lists its steps by the states that they're from" with scenarios {
+  with_two_steps(paths => {
+    expect listed_states() == [first_state, second_state]
+    expect fetch_index().state == "8dd34877e2a61287e70c39b035f789bedd424766e2b8107ebde9d94ec5662e4d"
+    expect paths[1].contains("93fa20047505de6a67bdd7d1e930c0c8206142ec280ede54efd3c825a826b85c")
+    expect run_command("verify feed")
+      == CommandResult { stdout: "generation 3: 4 products in 4 shards, all intact\n" }
+  })
+}
+
+test "verify names each bad change file, and apply each that has the wrong size" with scenarios {
+  with_two_steps(paths => {
+    fate = each(Fate.all[1..])
+    bad = [paths[1], paths[3]]
+    for path in bad { spoil(fate, path) }
+    outcome = run_command("verify feed")
+    expect outcome.exit_code == 3 and outcome.stdout == "" and outcome.stderr.lines().size == 2
+    expect bad.all(path => outcome.stderr.contains(path))
+    if fate is not :altered {
+      expect send([put_bare("k")]) == stopped_by(bad) and fetch_index().generation == 3
+    }
+  })
+}
+
+test "a bad file is named once, even if it's both a shard and a change file" with scenarios {
+  with_two_steps(paths => {
+    remove_file(paths[0])
+    expect send([]) == stopped_by(paths[..1])
+    expect run_command("verify feed").stderr.lines().size == 1
+  })
+}
+
+test "a shard counts as new, even if it was listed as a change file" with scenarios {
+  with_two_steps(_ => {
+    _ = send([delete("e")])
+    expect send([put_bare("e")]).stdout
+      == "generation 5: 4 products in 4 shards (3 kept, 1 new, 0 retired)\n"
+  })
+}
+
+test "an index that gives the wrong state is damaged" with scenarios {
+  with_two_steps(_ => {
+    saved = read_file("feed/public/index.json") else panic("the index is missing")
+    write_file("feed/public/index.json", saved.replace(fetch_index().state, first_state))
+    outcome = run_command(each("verify feed", "apply feed -"))
+    expect outcome.exit_code == 3 and outcome.stderr.contains("the state is wrong")
   })
 }

@@ -3,7 +3,7 @@
 import codec
 import json { Json }
 import sha256
-import ./index { Entry }
+import ./index { ChangeFile, Entry }
 import ./product { Product, ids_ascend, total_bytes }
 
 pub type Shard { pub readonly entry: Entry, pub readonly contents: List<u8> }
@@ -97,4 +97,17 @@ pub fn products_in(contents: [u8], entry: Entry) -> List<Product> {
     and entry.last_id == products[products.size - 1].id
   if not is_as_described { fail Damage.wrong_entry }
   products
+}
+
+// Checks a change file against the index, and returns its lines without the last newline.
+pub fn changes_in(contents: [u8], file: ChangeFile) -> Str {
+  claim if succeeds {
+    file.name == name_for(contents) and file.bytes == contents.size
+  }
+
+  claim if succeeds { result.bytes + ['\n'] == contents }
+
+  if name_for(contents) != file.name { fail Damage.wrong_contents }
+  if contents.size != file.bytes { fail Damage.wrong_entry }
+  contents.utf8()?.strip_suffix("\n") else fail Damage.bad_line
 }

@@ -298,6 +298,22 @@ pub fn find_lost(feed: Feed, shards: [Entry]) -> Lost {
   lost
 }
 
+fn is_change_file_lost(feed: Feed, file: ChangeFile) -> Bool {
+  contents = read_bounded(feed, file.name, file.bytes) else return true
+  _ = changes_in(contents, file) catch _ { return true }
+  false
+}
+
+// Reads every change file, and returns the names of those that are missing or damaged.
+pub fn find_lost_changes(feed: Feed, current: Index) -> Set<Text> {
+  var lost = Set<Text>()
+  for file in current.change_files() {
+    if is_change_file_lost(feed, file) { lost.add(file.name) }
+  }
+
+  lost
+}
+
 // The file appears whole or not at all. One that's there already is left alone, so that the time
 // and the ETag that a web server gives it stay the same.
 pub fn write_shard(feed: LockedFeed, products: [Product]) -> Entry {

@@ -142,6 +142,22 @@ pub fn Index.followed_by(self, take shards: List<Entry>, step: List<ChangeFile>?
   Index { ..self, generation: @generation + 1, saved_state: state_of(shards), steps, shards }
 }
 
+// Drops each step that lists one of these files. A partner couldn't get past it, so the older steps
+// go too.
+pub fn Index.without_changes(self, lost: Set<Text>) -> Index {
+  claim result.steps.size <= @steps.size
+    and result.steps == @steps[@steps.size - result.steps.size..]
+  claim every step in result.steps {
+    every file in step.files { not lost.has(file.name) }
+  }
+
+  claim result.steps.size == @steps.size
+    or any file in @steps[@steps.size - result.steps.size - 1].files { lost.has(file.name) }
+
+  broken = @steps.find_last_where(step => step.files.any(file => lost.has(file.name)))
+  if broken is some(at) { Index { ..self, steps: @steps[at + 1..] } } else { self }
+}
+
 // Each is given once, though several steps may list it.
 pub fn Index.change_files(self) -> List<ChangeFile> {
   claim every file: ChangeFile {

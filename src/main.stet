@@ -3,6 +3,7 @@ import cli
 import io
 import json
 import settings
+import system
 import ./batch { Batch, Change, changes_ascend }
 import ./catalog { was_written }
 import ./disk
@@ -32,7 +33,7 @@ claim before disk.publish(_, state, _) {
 // What's published is that index, rewritten by the batch that was read.
 claim before disk.publish(_, state, next) {
   last read_batch returned changes
-    and last rewriting.rewrite(_, current, _, made_by, _, _) returned rewritten
+    and last rewriting.rewrite(_, current, _, _, made_by, _, _) returned rewritten
     and current == state.index
     and made_by == changes
     and rewritten == next
@@ -66,7 +67,7 @@ data Policy {
 }
 
 data Mode {
-  repair: Bool,  // take each missing or damaged shard as holding no products
+  repair: Bool,  // take each missing or damaged shard as empty, and drop each broken step
 }
 
 type Period = Duration where it >= 0s, "can't be negative"
@@ -128,6 +129,7 @@ fn summary(was: Index, now: Index) -> Text {
 data Outcome {
   summary: Text,
   losses: List<Loss>,
+  lost_changes: Set<Text>,
   refusals: List<Refusal>,
   cleanup_problem: LogLine? = none,
 }
@@ -137,17 +139,20 @@ fn update(path: Path, take changes: List<Change>, mode: Mode) -> Outcome {
 
   // If it succeeds, the rewritten index is the published one, and no refusal is left out.
   claim if succeeds {
-    any rewriting.rewrite(_, current, _, _, refusals, _) returned next {
+    any rewriting.rewrite(_, current, _, _, _, refusals, _) returned next {
       result.refusals == refusals and (next == current or disk.publish(next: next) returned _)
     }
   }
 
-  // Only a repair gives up on any shard, and then on just those that it found lost.
-  claim before rewriting.rewrite(_, current, lost, _, _, _) {
+  // Only a repair gives up on any file, and then on just those that it found lost.
+  claim before rewriting.rewrite(_, current, lost, lost_changes, _, _, _) {
     if mode.repair {
-      last disk.find_lost(_, current.shards) returned found and identical(found, lost)
+      last disk.find_lost(_, current.shards) returned found
+        and identical(found, lost)
+        and last disk.find_lost_changes(_, current) returned names
+        and identical(names, lost_changes)
     } else {
-      lost.is_empty()
+      lost.is_empty() and lost_changes.is_empty()
     }
   }
 
@@ -157,10 +162,17 @@ fn update(path: Path, take changes: List<Change>, mode: Mode) -> Outcome {
 
   state = disk.recover(feed)
   lost: Lost = if mode.repair { disk.find_lost(feed.served, state.index.shards) } else { Set() }
-  var refusals = List<Refusal>(), losses = List<Loss>()
-  next = rewriting.rewrite(feed, state.index, lost, changes, edit refusals, edit losses)
+  lost_changes: Set<Text> = if mode.repair {
+    disk.find_lost_changes(feed.served, state.index)
+  } else {
+    Set()
+  }
 
-  var outcome = Outcome { summary: summary(state.index, next), losses, refusals }
+  var refusals = List<Refusal>(), losses = List<Loss>()
+  next =
+    rewriting.rewrite(feed, state.index, lost, lost_changes, changes, edit refusals, edit losses)
+
+  var outcome = Outcome { summary: summary(state.index, next), losses, lost_changes, refusals }
   if next != state.index {
     disk.check_files(feed.served, next)  // One may have been lost while the batch ran.
     disk.publish(feed, state, next)
@@ -185,6 +197,10 @@ fn apply(feed: Path, file: Path?, mode: Mode) -> u8 {
   }
 
   for loss in outcome.losses { Log.line("shardfeed: {loss}") }
+  for name in outcome.lost_changes {
+    Log.line("shardfeed: lost {system.unquoted_line(name)}: its steps and older ones are dropped")
+  }
+
   for refusal in outcome.refusals { Log.line("shardfeed: {refusal}") }
   Console.print(outcome.summary)
   if outcome.cleanup_problem is some(problem) {

@@ -1035,3 +1035,88 @@ test "an index that gives the wrong state is damaged" with scenarios {
     expect outcome.exit_code == 3 and outcome.stderr.contains("the state is wrong")
   })
 }
+
+fn loss_of_change_file(path: Str) -> Text {
+  name = path.trim_prefix("feed/public/shards/")
+  "shardfeed: lost {name}: its steps and older ones are dropped\n"
+}
+
+test "an empty repair drops a lost change file's step and the older ones" with scenarios {
+  with_two_steps(paths => {
+    (at, left): (Int, List<Text>) = each((1, [second_state]), (3, []))
+    spoil(each(Fate.all[1..]), paths[at])
+    expect repair([]) == CommandResult {
+      stdout: "generation 3: 4 products in 4 shards (4 kept, 0 new, 0 retired)\n",
+      stderr: loss_of_change_file(paths[at]),
+    }
+
+    expect listed_states() == left and run_command("verify feed").exit_code == 0
+    wait(59m)
+    expect run_command("recover feed").exit_code == 0
+    expect paths.all(path => path == paths[at] or read_file(path) is not none)
+    expect_no_leftovers(1h)
+  })
+}
+
+test "a repair that only lost a change file lists its own step, even in that file" with scenarios {
+  with_two_steps(paths => {
+    third_state = fetch_index().state
+    spoil(each(Fate.all[1..]), paths[1])
+    expect repair([delete("e")]).stderr == loss_of_change_file(paths[1])
+    expect listed_states() == [second_state, third_state]
+    expect run_command("verify feed").exit_code == 0
+  })
+}
+
+test "a change file that two steps list is named once, and takes both with it" with scenarios {
+  with_feed(keep_changes: 9, () => {
+    _ = send(["a", "b", "c"].map(id => put(id, 190)))
+    for line in [delete("c"), put("c", 50), delete("c"), put("c", 60)] { _ = send([line]) }
+    steps = fetch_index().changes
+    path = "feed/public/shards/{steps[0].files[0].name}"
+    remove_file(path)
+    expect repair([]).stderr == loss_of_change_file(path)
+    expect fetch_index().changes == [steps[3]]
+  })
+}
+
+test "after a shard is lost, the steps only stay if the same shards come out" with scenarios {
+  with_two_steps(_ => {
+    inflict(:removed, fetch_index().shards[0])
+    (ids, steps): (Str, Int) = each(("a", 2), ("", 0), ("a k", 0))
+    expect repair(ids.words().map(id => put_bare(id))).exit_code == 0
+    expect listed_states().size == steps
+    expect_no_leftovers(1h)
+  })
+}
+
+test "a lost change file's step is dropped, even if it's put back as a shard" with scenarios {
+  with_two_steps(paths => {
+    remove_file(paths[0])
+    expect repair([`{"op":"put","product":` + new_c + `}`]) == CommandResult {
+      stdout: "generation 3: 4 products in 4 shards (4 kept, 0 new, 0 retired)\n",
+      stderr: loss_of_c(fetch_index().shards[1], 1) + loss_of_change_file(paths[0]),
+    }
+
+    expect listed_states() == [second_state]
+  })
+}
+
+test "a change file that may not be read isn't lost" with scenarios {
+  with_two_steps(paths => {
+    main_host().edit_disk(machine => { machine.denied = [paths[1]] })
+    expect repair([]).exit_code == 3 and listed_states().size == 2
+  })
+}
+
+test "whatever fails, a repair that drops steps can be repeated" with scenarios {
+  set_time_limit(120s)
+  with_two_steps(paths => {
+    remove_file(paths[3])
+    simulate(() => { _ = repair([]) })
+    expect repair([]).exit_code == 0
+    expect listed_states().is_empty() and fetch_index().generation == 3
+    expect read_file(paths[1]) is not none
+    expect_no_leftovers(1h)
+  })
+}

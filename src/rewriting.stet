@@ -271,6 +271,7 @@ pub fn rewrite(
   feed: LockedFeed,
   current: Index,
   lost: Lost,
+  lost_changes: Set<Text>,
   take changes: List<Change>,
   edit refusals: List<Refusal>,
   edit losses: List<Loss>,
@@ -373,5 +374,5 @@ pub fn rewrite(
   // Without this step, the proof takes a long search.
   prove is_layout(draft.written, limit) by { cases whole.last }
   change_files = if has_step(current, lost) { step.finish(feed) } else { none }
-  current.followed_by(draft.written, change_files)
+  current.without_changes(lost_changes).followed_by(draft.written, change_files)
 }

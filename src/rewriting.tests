@@ -13,7 +13,7 @@ fn delete(id: Str) -> Change { Change { id, action: :delete } }
 
 fn Index.repaired(self, lost: Lost, take changes: List<Change>) -> (Index, List<Loss>) {
   var refusals = List<Refusal>(), losses = List<Loss>()
-  next = rewrite(disk.lock("feed"), self, lost, changes, edit refusals, edit losses)
+  next = rewrite(disk.lock("feed"), self, lost, Set(), changes, edit refusals, edit losses)
   (next, losses)
 }
 

@@ -158,6 +158,20 @@ pub fn Index.without_changes(self, lost: Set<Text>) -> Index {
   if broken is some(at) { Index { ..self, steps: @steps[at + 1..] } } else { self }
 }
 
+// The steps that bring a partner up to date, or none if they have to fetch the shards.
+pub fn Index.steps_since(self, state: Str) -> [Step]? {
+  claim (result is none) == (state != @state() and every step in @steps { step.from != state })
+  claim if result is some(steps) {
+    steps.size <= @steps.size
+      and steps == @steps[@steps.size - steps.size..]
+      and (steps.size == 0) == (state == @state())
+      and every at, step in steps { (step.from == state) == (at == 0) }
+  }
+
+  if state == @state() { return @steps[@steps.size..] }
+  @steps[try @steps.find_last_where(step => step.from == state)..]
+}
+
 // Each is given once, though several steps may list it.
 pub fn Index.change_files(self) -> List<ChangeFile> {
   claim every file: ChangeFile {

@@ -7,7 +7,7 @@ import system
 import ./batch { Batch, Change, changes_ascend }
 import ./catalog { was_written }
 import ./disk
-import ./index { Index, Lost, SizeLimit, StepLimit }
+import ./index { Index, Lost, SizeLimit, State, StepLimit }
 import ./merging { Refusal }
 import ./rewriting { Loss }
 
@@ -57,6 +57,7 @@ type Command =
   | apply(feed: cli.File, changes: cli.FileOrDash, Mode)
   | recover(feed: cli.File)  // remove the shards that no partner can need
   | cat(feed: cli.File)  // print every product, as a partner would read them
+  | changes(feed: cli.File, state: State)  // print what has changed since STATE
   | verify(feed: cli.File)  // check every shard and change file against the index
   | inherit(feed: cli.File, replaced: cli.File)  // ready FEED to take the place of REPLACED
 
@@ -83,6 +84,7 @@ Mode is cli.Cli
 const exit_refused: u8 = 1
 const exit_bad_input: u8 = 2
 const exit_failed: u8 = 3
+const exit_no_step: u8 = 4
 
 data BadLine { number: Int, problem: json.Error }
 
@@ -234,6 +236,24 @@ fn cat(path: Path) -> u8 {
   0
 }
 
+// This takes no lock either.
+fn print_changes(path: Path, state: State) -> u8 {
+  claim never uses files except [files.read]
+
+  feed = disk.open(path)
+  current = disk.read_index(feed)
+  steps = current.steps_since(state) else return io.report(
+    exit_no_step,
+    "shardfeed: no step is from that state, so fetch the shards",
+  )
+
+  // Each file is read twice, so that it prints nothing if one is bad, and only holds one at a time.
+  files = steps.flat_map(step => step.files)
+  for file in files { _ = disk.read_changes(feed, file) }
+  for file in files { Console.print(disk.read_changes(feed, file)) }
+  0
+}
+
 // It reports every bad file, and not just the first.
 fn verify(path: Path) -> u8 {
   claim never uses files except [files.read]
@@ -292,6 +312,7 @@ fn run(command: Command) -> u8 {
     :apply(feed, changes, mode) => apply(feed.path(), changes.path(), mode)
     :recover(feed) => recover(feed.path())
     :cat(feed) => cat(feed.path())
+    :changes(feed, state) => print_changes(feed.path(), state)
     :verify(feed) => verify(feed.path())
     :inherit(feed, replaced) => inherit(feed.path(), replaced.path())
   }

@@ -1120,3 +1120,82 @@ test "whatever fails, a repair that drops steps can be repeated" with scenarios 
     expect_no_leftovers(1h)
   })
 }
+
+fn changes_since(state: Str) -> CommandResult { run_command("changes feed {state}") }
+
+const first_step: Text = new_c + "\n" + `{"deleted":"e"}` + "\n"
+const second_step: Text = `{"id":"e","variants":[]}` + "\n" + `{"deleted":"i"}` + "\n"
+
+const no_step = CommandResult {
+  exit_code: 4,
+  stderr: "shardfeed: no step is from that state, so fetch the shards\n",
+}
+
+test "changes prints the steps since a state, for as long as they're listed" with scenarios {
+  with_two_steps(_ => {
+    expect changes_since(first_state) == CommandResult { stdout: first_step + second_step }
+    expect changes_since(second_state) == CommandResult { stdout: second_step }
+    expect changes_since(fetch_index().state) == CommandResult {}
+
+    expect send([put_bare("k"), `{"op":"put_variant","id":"k","variant":{"sku":"x"}}`]).stdout
+      == "generation 4: 5 products in 5 shards (4 kept, 1 new, 0 retired)\n"
+    expect changes_since(first_state) == no_step
+  })
+}
+
+test "if a state has come back, changes starts from its last time" with scenarios {
+  with_feed(keep_changes: 9, () => {
+    _ = send([put("a", 190), put("b", 50)])
+    state = fetch_index().state
+    for bytes in [51, 50] { _ = send([put("b", bytes)]) }
+    expect changes_since(state) == CommandResult {}
+    _ = send([put("b", 52)])
+    expect listed_states().size == 3
+    expect changes_since(state) == CommandResult { stdout: product_line("b", 52) + "\n" }
+  })
+}
+
+test "changes refuses a malformed state before it looks for the feed" with scenarios {
+  with_tool(() => {
+    for state in ["a".repeat(63), "a".repeat(65), "A".repeat(64), "g".repeat(64)] {
+      expect changes_since(state).exit_code == 2
+    }
+
+    expect changes_since(first_state).exit_code == 3
+  })
+}
+
+test "changes prints nothing if a file that it needs is bad, and doesn't mind the others"
+    with scenarios {
+  with_two_steps(paths => {
+    spoil(each(Fate.all[1..]), paths[1])
+    outcome = changes_since(first_state)
+    expect outcome.exit_code == 3 and outcome.stdout == "" and outcome.stderr.contains(paths[1])
+    expect changes_since(second_state) == CommandResult { stdout: second_step }
+
+    expect repair([]).exit_code == 0
+    expect changes_since(first_state) == no_step
+    expect changes_since(second_state) == CommandResult { stdout: second_step }
+  })
+}
+
+test "a feed from an earlier version has a state, and keeps no changes" with scenarios {
+  with_three_shards(_ => {
+    state = fetch_index().state
+    saved = read_file("feed/public/index.json") else panic("the index is missing")
+    earlier = saved.cut_text(`,"keep_changes"`).0 + `}`
+    write_file("feed/public/index.json", earlier)
+    expect changes_since(state) == CommandResult {}
+    expect run_command("init feed --max-shard-size 40") == CommandResult {}
+    expect send([]).exit_code == 0 and read_file("feed/public/index.json") == earlier
+    expect send([put_bare("g")]).exit_code == 0 and fetch_index().state != state
+    expect changes_since(state) == no_step
+  })
+}
+
+test "changes reads one index, even if a batch overtakes it" with scenarios {
+  with_two_steps(_ => {
+    write_file("batch", delete("a"))
+    check_concurrent("changes feed {first_state}", "apply feed batch", reads: ["cat feed"])
+  })
+}

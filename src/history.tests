@@ -4,7 +4,7 @@ import random
 import sim
 import server/scenarios { main_host, move_clock, run_command, wait, write_file }
 import ./partner {
-  Catalog, Published, delete, fetch_catalog, fetch_index, files_in, product_line, put,
+  Catalog, Published, delete, fetch_catalog, fetch_index, files_in, follow_steps, product_line, put,
 }
 
 pub const grace = 1m
@@ -38,14 +38,20 @@ pub type History {
   // The indexes that may still be in their grace period.
   sightings: List<Sighting> = [],
   // What the feed may hold. There's only a choice after a crash, until a run finishes.
-  possible: List<Catalog> = [Map()],
+  possible: List<Catalog>,
   // When a run first finished without each shard in its index, since anything last went wrong.
   retired_at: Map<Text, MonotonicTime> = Map(),
+  // The catalog of each state that has been seen.
+  catalogs: Map<Text, Catalog> = Map(),
 }
 
-pub fn History.new() -> History { History {} }
+pub fn History.new() -> History {
+  var start = History { possible: [fetch_catalog(fetch_index())] }
+  start.look()
+  start
+}
 
-// Reads the index, and then every shard of each index that was there less than a grace period ago.
+// Reads the index, and then every file of each index that was there less than a grace period ago.
 fn History.look(edit self) {
   now = Clock.monotonic()
   index = fetch_index()
@@ -55,6 +61,7 @@ fn History.look(edit self) {
   @sightings.retain(seen => seen.index != index and now - seen.last_seen < grace)
   for seen in @sightings { expect fetch_catalog(seen.index) == seen.catalog }
   @sightings.push(Sighting { index, catalog, last_seen: now })
+  for seen in @sightings { follow_steps(seen.index, edit @catalogs) }
 }
 
 // Runs a command to its end, and checks that it leaves no shard whose grace period is over.

@@ -247,9 +247,10 @@ fn expect_no_leftovers(grace: Duration) {
 
 test "whatever fails, a batch is published whole or not at all" with scenarios {
   set_time_limit(120s)
-  with_feed(() => {
+  with_feed(keep_changes: each(0, 1), () => {
     prepare_batch()
-    check_all_or_nothing("apply feed batch", reads: ["cat feed"], ignored_files: [
+    since = "changes feed {fetch_index().state}"
+    check_all_or_nothing("apply feed batch", reads: ["cat feed", since], ignored_files: [
       "feed/retired.json",
     ])
   })
@@ -257,7 +258,7 @@ test "whatever fails, a batch is published whole or not at all" with scenarios {
 
 test "whatever fails, recovery keeps what partners need and nothing else" with scenarios {
   // The grace period has to outlast the simulation's delays and restarts.
-  with_feed(grace: 1h, () => {
+  with_feed(grace: 1h, keep_changes: each(0, 1), () => {
     prepare_batch()
     earlier = fetch_index()
 
@@ -272,8 +273,10 @@ test "whatever fails, recovery keeps what partners need and nothing else" with s
 test "an index that's read at any point of a stalled run gets its whole grace period"
     with scenarios {
   set_time_limit(120s)
-  with_feed(() => {
+  with_feed(keep_changes: each(0, 1), () => {
     prepare_batch()
+    var catalogs = Map<Text, partner.Catalog>()
+    follow_steps(fetch_index(), edit catalogs)
     (operation, interruption) = (each(1..=most_operations), each(Interruption.all))
     seen = interrupt_batch(operation, interruption, () => {
       wait(2m)
@@ -286,7 +289,7 @@ test "an index that's read at any point of a stalled run gets its whole grace pe
     for delay in [0s, 58s] {
       wait(delay)
       expect run_command("recover feed").exit_code == 0
-      if seen is some(published) { _ = fetch_catalog(published) }
+      if seen is some(published) { follow_steps(published, edit catalogs) }
     }
 
     expect_no_leftovers(1m)
@@ -309,10 +312,14 @@ Uptime is Process {
   forward program_name, program_path, system, uname, cpu_count, cpus, resource_usage
 }
 
-test "through a long history, each index keeps its shards for its grace period" (seed: u64)
-    with scenarios, Process = Uptime {} {
+test "through a long history, each index keeps its files for its grace period" (
+  seed: u64,
+  keep_changes: FewSteps,
+) with scenarios, Process = Uptime {} {
   set_time_limit(120s)
-  with_feed(grace: history.grace, () => {
+  with_feed(grace: history.grace, keep_changes: keep_changes, () => {
+    // These make the shards large enough for several steps to be listed.
+    if keep_changes > 0 { _ = send([put("y", 200), put("z", 200)]) }
     var past = History.new(), rng = random.new(seed)
     for _ in 0..150 {
       event = random_event(edit rng)
@@ -1197,5 +1204,39 @@ test "changes reads one index, even if a batch overtakes it" with scenarios {
   with_two_steps(_ => {
     write_file("batch", delete("a"))
     check_concurrent("changes feed {first_state}", "apply feed batch", reads: ["cat feed"])
+  })
+}
+
+test "four batches at once leave four steps with no gap" with scenarios {
+  with_feed(keep_changes: 9, () => {
+    _ = send([put("z", 60)])
+    was = fetch_catalog(fetch_index())
+    outcomes = simulate(only: [], () => tasks.map_index(4, number => send([put("{number}", 60)])))
+    expect outcomes.all(outcome => outcome.exit_code == 0) and listed_states().size == 4
+    expect fetch_index().catch_up(0, was) == fetch_catalog(fetch_index())
+  })
+}
+
+test "a restored backup brings back its own steps, and keeps the files of the later ones"
+    with scenarios {
+  with_feed(keep_changes: 9, () => {
+    var catalogs = Map<Text, partner.Catalog>()
+    expect run_command("init new --max-shard-size 200 --grace 1s --keep-changes 9").exit_code == 0
+    for lines in ["{put("a", 190)}\n{put("b", 190)}\n{put("c", 190)}", delete("b")] {
+      for feed in ["feed", "new"] { _ = run_command("apply {feed} -", input: lines) }
+      follow_steps(fetch_index(), edit catalogs)
+    }
+
+    _ = send([delete("c")])
+    last = fetch_index()
+    write_file("new/public/shards/{last.changes[0].files[0].name}", "junk")
+    expect run_command("inherit new feed") == CommandResult {}
+    replace_feed()
+    expect send([put("d", 50)]).exit_code == 0
+    wait(59s)
+    expect run_command("recover feed").exit_code == 0
+    for published in [last, fetch_index()] { follow_steps(published, edit catalogs) }
+    expect listed_states().size == 2 and changes_since(last.state) == no_step
+    expect_no_leftovers(1s)
   })
 }

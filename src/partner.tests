@@ -47,7 +47,7 @@ pub fn Published.fetch_step(self, step: ListedStep) -> List<Text> {
 }
 
 // Applies the step at this position, and all later ones.
-fn Published.catch_up(self, first: Int, take catalog: Catalog) -> Catalog {
+pub fn Published.catch_up(self, first: Int, take catalog: Catalog) -> Catalog {
   for step in @changes[first..] {
     for line in @fetch_step(step).join("").lines() {
       value = json.parse(line)

@@ -49,7 +49,7 @@
 - A batch that changes nothing leaves the index and its generation alone, unless it's a repair that
   drops steps. So an index from before `--keep-changes` only gains its new members at its next
   generation. `changes` works out its state meanwhile.
-- An index is damaged if its `state` isn't that of its shards.
+- An index that keeps changes is damaged if its `state` isn't that of its shards.
 - A change file that's listed twice counts twice toward the steps' total size.
 - Each change file is filled before the next is begun. If a deletion's line can't fit in one, which
   takes a shard that was made by hand, the index lists no steps.

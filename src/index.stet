@@ -81,7 +81,8 @@ pub fn Index.state(self) -> State { state_of(@shards) }
 
 // What's wrong with an index that has been read, besides what its type's claims rule out.
 pub fn Index.flaw(self) -> LogLine? {
-  if @saved_state is some(saved) and saved != @state() {
+  // A feed that keeps no changes shouldn't pay for hashing its names at every read.
+  if @keep_changes > 0 and @saved_state is some(saved) and saved != @state() {
     return "the state is wrong for its shards"
   }
 
@@ -192,6 +193,7 @@ pub fn Index.names(self) -> Set<Text> {
   claim every name: Text { result.has(name) == @lists(name) }
 
   var names = Set<Text>()
+  names.reserve(@shards.size)
   for shard in @shards { names.add(shard.name) }
   for file in @change_files() { names.add(file.name) }
   names

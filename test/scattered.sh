@@ -1,0 +1,31 @@
+#!/bin/sh
+set -eu
+# Changes a thousand products all over a catalog of two million, and checks that a partner only has
+# to fetch those. Then it changes nearly all of them.
+
+expect_equal() { [ "$1" = "$2" ] || { echo "expected '$2', but got '$1'"; exit 1; }; }
+state() { sed 's/.*"state":"\([0-9a-f]*\)".*/\1/' feed/public/index.json; }
+publish() { sed 's/.*/{"op":"put","product":&}/' | "$PROGRAM" apply feed -; }
+
+# Prints products with this stock, given the first id and the distance between ids.
+products() { seq -f '{"id":"%07.0f","variants":[{"sku":"S","stock":'"$1"'}]}' "$2" "$3" 1999999; }
+
+"$PROGRAM" init feed --max-shard-size 1MB --grace 0s --keep-changes 10
+products 0 0 1 | publish
+loaded=$(state)
+
+# The lock doesn't keep `changes` waiting.
+products 1 0 2000 | publish
+expect_equal "$(flock feed "$PROGRAM" changes feed "$loaded")" "$(products 1 0 2000)"
+restocked=$(state)
+
+# The two steps together would be larger than the shards, so the first is dropped.
+products 2 1 1 | publish
+expect_equal "$("$PROGRAM" changes feed "$restocked" | cksum)" "$(products 2 1 1 | cksum)"
+code=0
+"$PROGRAM" changes feed "$loaded" || code=$?
+expect_equal "$code" 4
+
+"$PROGRAM" verify feed
+expect_equal "$(ls -A feed/public/shards | sort)" \
+  "$(grep -o '[0-9a-f]*\.jsonl' feed/public/index.json | sort -u)"

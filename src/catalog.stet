@@ -1,7 +1,8 @@
 // For claims only: the products that a partner gets from an index, and what a batch does to them.
 import ./batch { Change, change_to, changes_ascend }
+import ./differences { is_step, line_for }
 import ./disk
-import ./index { Entry, Index, Lost, is_layout }
+import ./index { ChangeFile, Entry, Index, Lost, are_latest_of, is_layout }
 import ./merging { Refusal, product_after, reports, should_refuse }
 import ./product { Product, ids_ascend, product_with }
 import ./shard { describes }
@@ -35,6 +36,27 @@ pub spec fn are_intact(shards: [Entry], files: Files) -> Bool {
 // All the products, as a partner reads them.
 pub spec fn catalog_of(shards: [Entry], files: Files) -> [Product] {
   shards.flat_map(shard => products_of(shard, files))
+}
+
+// All the lines of a step, as a partner reads them.
+pub spec fn lines_of(step: [ChangeFile], files: Files) -> [Product] {
+  step.flat_map(file => lines_in(file, files))
+}
+
+spec fn lines_in(file: ChangeFile, files: Files) -> [Product] { files.get(file.name) else [] }
+
+// The steps of `next` are those of `current`, less some of the oldest. If the shards differ, they
+// end with a step from `state` that has just the differences, unless none is left.
+pub spec fn follows(next: Index, current: Index, state: [u8], files: Files) -> Bool {
+  if next.shards == current.shards { return are_latest_of(next.steps, current.steps) }
+  newest = next.steps.last() else return true
+  are_latest_of(next.steps[..next.steps.size - 1], current.steps)
+    and newest.from == state
+    and is_step(
+      lines_of(newest.files, files),
+      catalog_of(current.shards, files),
+      catalog_of(next.shards, files),
+    )
 }
 
 spec fn left_in(entry: Entry, lost: Lost, files: Files) -> [Product] {
@@ -80,6 +102,22 @@ pub spec fn is_done_before(
     was = product_with(survivors(current.shards, lost, files), id)
     wanted = product_after(was, change_to(changes, id), current.max_shard_bytes)
     product_with(done, id) == if is_passed(current.shards, at, id) { wanted } else { none }
+  }
+}
+
+// `lines` has the step's lines for those ids, and nothing else.
+pub spec fn is_recorded_before(
+  at: Int,
+  current: Index,
+  lost: Lost,
+  changes: [Change],
+  files: Files,
+  lines: [Product],
+) -> Bool {
+  ids_ascend(lines) and every id: Text {
+    was = product_with(survivors(current.shards, lost, files), id)
+    wanted = line_for(was, product_after(was, change_to(changes, id), current.max_shard_bytes))
+    product_with(lines, id) == if is_passed(current.shards, at, id) { wanted } else { none }
   }
 }
 

@@ -24,18 +24,31 @@ pub fn between(was: [Product], now: [Product]) -> List<Product> {
   proved require ids_ascend(was) and ids_ascend(now)
   claim is_step(result, was, now)
 
-  var lines = List<Product>(), next: Size = 0
-  for product in now {
-    while next < was.size and was[next].id < product.id {
-      lines.push(tombstone(was[next].id))
-      next += 1
+  var lines = List<Product>(), in_was: Size = 0, in_now: Size = 0
+  while in_was < was.size or in_now < now.size {
+    // Every id that's done comes before every id that's left.
+    invariant in_was <= was.size and in_now <= now.size
+    invariant in_was == 0 or in_now == now.size or was[in_was - 1].id < now[in_now].id
+    invariant in_now == 0 or in_was == was.size or now[in_now - 1].id < was[in_was].id
+    invariant every line in lines {
+      (in_was == was.size or line.id < was[in_was].id)
+        and (in_now == now.size or line.id < now[in_now].id)
     }
 
-    is_new = next == was.size or was[next].id != product.id
-    if is_new or was[next].line != product.line { lines.push(product) }
-    if not is_new { next += 1 }
+    invariant is_step(lines, was[..in_was], now[..in_now])
+
+    if in_now == now.size or (in_was < was.size and was[in_was].id < now[in_now].id) {
+      lines.push(tombstone(was[in_was].id))
+      in_was += 1
+    } else if in_was == was.size or now[in_now].id < was[in_was].id {
+      lines.push(now[in_now])
+      in_now += 1
+    } else {
+      if was[in_was].line != now[in_now].line { lines.push(now[in_now]) }
+      in_was += 1
+      in_now += 1
+    }
   }
 
-  for gone in was[next..] { lines.push(tombstone(gone.id)) }
   lines
 }

@@ -299,6 +299,23 @@ pub fn find_lost(feed: Feed, shards: [Entry]) -> Lost {
 }
 
 fn is_change_file_lost(feed: Feed, file: ChangeFile) -> Bool {
+  // As with a shard, one that can't be read for any other reason isn't lost.
+  claim if succeeds and result {
+    io.Folder.read(feed.shards, file.name, file.bytes) failed io.Error {
+      reason: :missing | :too_large,
+      ..,
+    }
+      or any changes_in(contents, checked) failed _ {
+        checked == file and has_read(feed.shards, file.name, contents)
+      }
+  }
+
+  claim if succeeds and not result {
+    any changes_in(contents, checked) returned _ {
+      checked == file and has_read(feed.shards, file.name, contents)
+    }
+  }
+
   contents = read_bounded(feed, file.name, file.bytes) else return true
   _ = changes_in(contents, file) catch _ { return true }
   false
@@ -306,6 +323,18 @@ fn is_change_file_lost(feed: Feed, file: ChangeFile) -> Bool {
 
 // Reads every change file, and returns the names of those that are missing or damaged.
 pub fn find_lost_changes(feed: Feed, current: Index) -> Set<Text> {
+  claim if succeeds {
+    every file in current.change_files() {
+      result.has(file.name) or is_change_file_lost(file: file) returned false
+    }
+  }
+
+  claim if succeeds {
+    every name in result {
+      any is_change_file_lost(_, file) returned true { file.name == name }
+    }
+  }
+
   var lost = Set<Text>()
   for file in current.change_files() {
     if is_change_file_lost(feed, file) { lost.add(file.name) }

@@ -99,15 +99,19 @@ pub spec fn is_layout(shards: [Entry], limit: Int) -> Bool {
     and every i in 1..shards.size { shards[i - 1].last_id < shards[i].first_id }
 }
 
+pub spec fn are_latest_of(kept: [Step], steps: [Step]) -> Bool {
+  kept.size <= steps.size and kept == steps[steps.size - kept.size..]
+}
+
 // Steps are only worth listing while it's less to fetch them than the shards.
-pub spec fn are_worthwhile(steps: [Step], most: Int, shards: [Entry]) -> Bool {
+spec fn are_worthwhile(steps: [Step], most: Int, shards: [Entry]) -> Bool {
   steps.size <= most
     and steps.sum(step => step.files.sum(file => file.bytes)) < shards.sum(shard => shard.bytes)
 }
 
 fn latest(steps: [Step], most: StepLimit, shards: [Entry]) -> [Step] {
   // It drops the oldest steps, and no more of them than it has to.
-  claim result.size <= steps.size and result == steps[steps.size - result.size..]
+  claim are_latest_of(result, steps)
   claim result.size == 0 or are_worthwhile(result, most, shards)
   claim result.size == steps.size
     or not are_worthwhile(steps[steps.size - result.size - 1..], most, shards)
@@ -131,6 +135,14 @@ pub fn Index.followed_by(self, take shards: List<Entry>, step: List<ChangeFile>?
   claim result.keep_changes == @keep_changes
   claim result.shards == old shards
   claim result.generation == @generation + if old shards == @shards { 0 } else { 1 }
+  claim if old shards == @shards {
+    result == self
+  } else if result.steps.last() is some(newest) {
+    newest.from == @state()
+      and step == newest.files
+      and are_latest_of(result.steps[..result.steps.size - 1], @steps)
+      and are_worthwhile(result.steps, @keep_changes, result.shards)
+  }
 
   if shards == @shards { return self }
   offered: List<Step> = if step is some(files) {
@@ -146,8 +158,7 @@ pub fn Index.followed_by(self, take shards: List<Entry>, step: List<ChangeFile>?
 // Drops each step that lists one of these files. A partner couldn't get past it, so the older steps
 // go too.
 pub fn Index.without_changes(self, lost: Set<Text>) -> Index {
-  claim result.steps.size <= @steps.size
-    and result.steps == @steps[@steps.size - result.steps.size..]
+  claim are_latest_of(result.steps, @steps)
   claim every step in result.steps {
     every file in step.files { not lost.has(file.name) }
   }
@@ -163,8 +174,7 @@ pub fn Index.without_changes(self, lost: Set<Text>) -> Index {
 pub fn Index.steps_since(self, state: Str) -> [Step]? {
   claim (result is none) == (state != @state() and every step in @steps { step.from != state })
   claim if result is some(steps) {
-    steps.size <= @steps.size
-      and steps == @steps[@steps.size - steps.size..]
+    are_latest_of(steps, @steps)
       and (steps.size == 0) == (state == @state())
       and every at, step in steps { (step.from == state) == (at == 0) }
   }

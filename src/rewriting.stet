@@ -4,10 +4,10 @@ import system
 import ./batch { Change, changes_ascend }
 import ./catalog {
   Files, agrees_with_disk, all_survive, are_intact, catalog_ascends, catalog_of, group_is_owned,
-  is_done_before, is_reported_before, others_are_intact, owns, products_at, products_of,
-  shard_is_owned, survivors, was_written,
+  follows, is_done_before, is_recorded_before, is_reported_before, others_are_intact, owns,
+  products_at, products_of, shard_is_owned, survivors, was_written,
 }
-import ./differences
+import ./differences { is_step }
 import ./disk { LockedFeed }
 import ./index { Entry, Index, Lost, SizeLimit, is_layout }
 import ./merging { Refusal, adds_refusals, is_outcome }
@@ -223,6 +223,21 @@ fn revise(
     }
   }
 
+  claim if succeeds {
+    ids_ascend(result.changed)
+      and every line in result.changed { owns(current.shards, at, line.id) }
+  }
+
+  claim every files: Files {
+    if succeeds and agrees_with_disk(files) and has_step(current, lost) {
+      is_step(
+        result.changed,
+        products_at(current.shards, lost, at, files),
+        contents_of(result.pieces, files),
+      )
+    }
+  }
+
   shard = current.shards.get(at)
   limit = current.max_shard_bytes
   is_lost = shard is some(listed) and lost.has(listed)
@@ -246,6 +261,8 @@ fn revise(
     losses.push(Loss { shard: entry, put_back })
   }
 
+  prove every product in products { owns(current.shards, at, product.id) }
+  prove every product in merged { owns(current.shards, at, product.id) }
   changed: List<Product> = if has_step(current, lost) {
     differences.between(products, merged)
   } else {
@@ -311,8 +328,29 @@ pub fn rewrite(
     }
   }
 
+  // Its steps are the latest of those that were listed, and then one with just what's different.
+  claim every files: Files {
+    if succeeds and agrees_with_disk(files) and others_are_intact(current.shards, lost, files) {
+      follows(result, current, current.state(), files)
+    }
+  }
+
+  // Nobody knows what a lost shard held, so no step may lead past it.
+  claim if succeeds and not lost.is_empty() and result.shards != current.shards {
+    result.steps.is_empty()
+  }
+
+  // Each change file was listed already, or is within the limit.
+  claim if succeeds {
+    every step in result.steps {
+      every file in step.files {
+        current.steps.has(step) or file.bytes <= current.max_shard_bytes
+      }
+    }
+  }
+
   limit = current.max_shard_bytes
-  var draft = Draft {}, step = Recording.new(limit)
+  var draft = Draft {}, recording = Recording.new(limit)
   groups = route(changes, current.shards)
   spec routed = groups
   for at, group in take groups {
@@ -320,6 +358,8 @@ pub fn rewrite(
     invariant draft.is_valid(limit)
     invariant at > 0 or draft.last is none
     invariant at >= current.shards.size or draft.ends_before(current.shards[at].first_id)
+    invariant at > 0 or recording == Recording.new(limit)
+    invariant at >= current.shards.size or recording.ends_before(current.shards[at].first_id)
 
     invariant every entry: Entry {
       if draft.lists(entry) {
@@ -334,12 +374,29 @@ pub fn rewrite(
       }
     }
 
+    invariant every files: Files {
+      if agrees_with_disk(files)
+          and others_are_intact(current.shards, lost, files)
+          and has_step(current, lost)
+          and recording.all_fit {
+        is_recorded_before(at, current, lost, old changes, files, recording.lines(files))
+      }
+    }
+
     proof group_is_owned(current.shards, limit, routed, old changes, at)
     proof shard_is_owned(current.shards, lost, limit, at)
 
     Revision { pieces, changed } =
       revise(feed, current, lost, at, group, edit refusals, edit losses)
-    step.add(feed, changed)
+    spec (recorded, lines) = (recording, changed)
+    recording.add(feed, changed)
+    prove every files: Files {
+      every id: Text {
+        product_with(recorded.lines(files) + lines, id)
+          == (product_with(recorded.lines(files), id) else product_with(lines, id))
+      }
+    }
+
     spec (so_far, added) = (draft, pieces)
     for done, piece in take pieces {
       invariant every entry: Entry {
@@ -373,6 +430,6 @@ pub fn rewrite(
 
   // Without this step, the proof takes a long search.
   prove is_layout(draft.written, limit) by { cases whole.last }
-  change_files = if has_step(current, lost) { step.finish(feed) } else { none }
+  change_files = if has_step(current, lost) { recording.finish(feed) } else { none }
   current.without_changes(lost_changes).followed_by(draft.written, change_files)
 }

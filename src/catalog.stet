@@ -1,8 +1,8 @@
 // For claims only: the products that a partner gets from an index, and what a batch does to them.
 import ./batch { Change, change_to, changes_ascend }
-import ./differences { is_step, line_for }
+import ./differences { is_step, line_for, tombstone }
 import ./disk
-import ./index { ChangeFile, Entry, Index, Lost, are_latest_of, is_layout }
+import ./index { ChangeFile, Entry, Index, Lost, Step, are_latest_of, is_layout }
 import ./merging { Refusal, product_after, reports, should_refuse }
 import ./product { Product, ids_ascend, product_with }
 import ./shard { describes }
@@ -214,4 +214,69 @@ pub proof fn group_is_owned(
   }
 
   shards_ascend(shards, limit)
+}
+
+// The products that each state stands for.
+pub type Catalogs = Map<Text, List<Product>>
+
+// The catalog before the step at this position, or that of `state` once they're all done.
+spec fn catalog_before(at: Int, steps: [Step], state: Text, catalogs: Catalogs) -> [Product] {
+  catalogs.get(if 0 <= at < steps.size { steps[at].from } else { state }) else []
+}
+
+// Each step leads to the state that the next is from, and the last leads to this one.
+pub spec fn lead_to(state: Text, steps: [Step], catalogs: Catalogs, files: Files) -> Bool {
+  every at, step in steps {
+    is_step(
+      lines_of(step.files, files),
+      catalog_before(at, steps, state, catalogs),
+      catalog_before(at + 1, steps, state, catalogs),
+    )
+  }
+}
+
+// A feed starts with no steps, so this shows that its steps never have a gap.
+pub proof fn no_gap_opens(
+  current: Index,
+  was: Text,
+  next: Index,
+  now: Text,
+  catalogs: Catalogs,
+  files: Files,
+) {
+  require catalogs.get(was) == catalog_of(current.shards, files)
+  require catalogs.get(now) == catalog_of(next.shards, files)
+  require lead_to(was, current.steps, catalogs, files) and follows(next, current, was, files)
+  claim lead_to(now, next.steps, catalogs, files)
+}
+
+// What a partner has for one id, after applying these steps.
+spec fn caught_up(held: Product?, id: Text, steps: [Step], files: Files) -> Product? {
+  oldest = steps.first() else return held
+  line = product_with(lines_of(oldest.files, files), id)
+  caught_up(if line == tombstone(id) { none } else { line else held }, id, steps[1..], files)
+}
+
+// Whichever step a partner starts from, they end up with no product that's stale, missing or extra.
+pub proof fn partners_catch_up(
+  first: Int,
+  id: Text,
+  steps: [Step],
+  state: Text,
+  catalogs: Catalogs,
+  files: Files,
+) {
+  require 0 <= first <= steps.size and lead_to(state, steps, catalogs, files)
+  require every _, products in catalogs { not products.has(tombstone(id)) }
+  claim caught_up(
+    product_with(catalog_before(first, steps, state, catalogs), id),
+    id,
+    steps[first..],
+    files,
+  ) == product_with(catalogs.get(state) else [], id)
+  decreases steps.size - first
+
+  if first < steps.size {
+    partners_catch_up(first + 1, id, steps, state, catalogs, files)
+  }
 }

@@ -2,12 +2,13 @@
 
 Publishes a product catalog as size-limited files (shards) and an index that names them. For each
 batch of changes, it rewrites only the shards that change, splits full ones, joins small neighbors,
-and switches the index in one step while partners go on reading. It runs on Linux.
+and switches the index in one step while partners go on reading. It can also publish what changed,
+so that partners needn't fetch the shards again. It runs on Linux.
 
 Build it with `stet build -o tmp/shardfeed`, and put that on your PATH.
 
 ```console
-$ shardfeed init feed --max-shard-size 10MB --grace 1h
+$ shardfeed init feed --max-shard-size 10MB --grace 1h --keep-changes 0
 $ shardfeed apply feed - <<'END'
 {"op":"put","product":{"id":"mug","title":"Mug","variants":[{"sku":"red"},{"sku":"tan"}]}}
 {"op":"put","product":{"id":"cap","title":"Cap","variants":[]}}
@@ -31,7 +32,7 @@ Those are the default settings, and all four kinds of change. A product needs an
 `variants`, each with its own `sku`. Any other members are yours. `apply` reads a file, or standard
 input for `-`. Prefer a finished file, since a pipe whose writer dies can look like a whole batch.
 
-`apply` first checks that each shard in the index is there, with its stated size. If any isn't, it
+`apply` first checks that each file in the index is there, with its stated size. If any isn't, it
 names them, publishes nothing and exits with 3. That check reads no contents, so damage of the same
 size gets past it, unless the batch needs that shard. `verify` finds it.
 
@@ -46,6 +47,7 @@ it's safe to repeat.
 | 1 | The products named on standard error were refused, and stay as they were. The rest are published. |
 | 2 | The command line is wrong, or the batch can't be read or has a bad line. Nothing has changed. |
 | 3 | The feed is missing or damaged, or the disk failed. The batch is published whole or not at all. |
+| 4 | `changes` found no step from that state, so fetch the shards. |
 | 101, 141 | Output couldn't be written, or its pipe was closed. A bug also gives 101. |
 | 102 | Memory ran out. The batch is published whole or not at all. |
 
@@ -55,12 +57,60 @@ don't have yet. They have at least `grace_seconds` to finish.
 
 ```json
 {"generation":2,"max_shard_bytes":10000000,"grace_seconds":3600,"shards":[
-  {"name":"….jsonl","first_id":"mug","last_id":"mug","products":1,"bytes":67}]}
+  {"name":"….jsonl","first_id":"mug","last_id":"mug","products":1,"bytes":67}],
+ "keep_changes":0,"state":"…","changes":[]}
 ```
 
 A shard has a line of JSON for each product, in order of id. It's named after its SHA-256, so it can
 be cached forever. Serve the index with `Cache-Control: no-store`, since the time that it spends in
 a cache comes out of the grace period.
+
+## Fetching only what changed
+With `init --keep-changes N`, each generation has a *step*: a line for each product that differs
+from the generation before, in order of id. The lines are in *change files*, which are limited,
+named, served, checked, retired and inherited as shards are. Only `recover` counts them as shards.
+The index lists the latest steps, oldest first: at most N, which total fewer bytes than the shards
+do.
+
+```json
+"keep_changes":100,"state":"…","changes":[{"from":"…","files":[{"name":"….jsonl","bytes":58}]}]
+```
+
+`state` is the SHA-256 of the index's shard names in order, each followed by a newline, and `from`
+is the state before that step. A partner remembers the state that they last reached, and catches up
+so:
+
+1. Fetch `index.json`. If its `state` is the remembered one, there's nothing to do.
+2. Find the **last** step whose `from` is that state. If there's none, fetch the shards instead.
+3. Fetch `shards/NAME` for each file of that step and of all later ones, and apply the lines in
+   order. A line with an `id` is a whole product. Any other is `{"deleted":"ID"}`. Go by `id`, since
+   a product may have a `deleted` member of its own.
+4. Save the new catalog and that index's `state` together.
+
+`changes FEED STATE` prints those same lines:
+
+```console
+$ shardfeed init store --keep-changes 100
+$ shardfeed apply store - <<'END'
+{"op":"put","product":{"id":"cap","variants":[]}}
+{"op":"put","product":{"id":"hat","variants":[]}}
+{"op":"put","product":{"id":"mug","variants":[]}}
+END
+generation 1: 3 products in 1 shard (0 kept, 1 new, 0 retired)
+$ state=$(grep -oP '"state":"\K\w+' store/public/index.json)
+$ shardfeed apply store - <<'END'
+{"op":"put_variant","id":"mug","variant":{"sku":"red"}}
+{"op":"delete","id":"cap"}
+END
+generation 2: 2 products in 1 shard (0 kept, 1 new, 1 retired)
+$ shardfeed changes store $state
+{"deleted":"cap"}
+{"id":"mug","variants":[{"sku":"red"}]}
+```
+
+It checks every file that it needs before it prints any, and exits with 3 if one is missing or
+damaged. It takes no lock, and doesn't print the state that it reached. To be sure of that while
+batches may be running, run it and read the index under one `flock FEED`.
 
 ## Repairing a feed
 If a shard is missing or damaged and you have no copy, send its products again with `--repair`. That
@@ -84,8 +134,12 @@ the very same shards come out, as above, their files are put right and the gener
 that can't be read for another reason, such as its permissions or a disk error, isn't lost: the run
 publishes nothing, and exits with 3.
 
+A repair also names each lost change file, and drops every step that lists it and all older ones. An
+empty batch will do, and leaves the generation as it is. If a shard was lost and different shards
+come out, no steps are listed, since nobody knows what disappeared.
+
 ## Replacing a feed
-To change the size limit or the grace period, or to restore a backup, prepare the other feed in a
+To change any of the settings that `init` fixed, or to restore a backup, prepare the other feed in a
 folder of its own. Partners may still be reading the old shards, so `inherit` copies each intact one
 that the new feed lacks or has damaged. It also records what the old feed has promised them, so each
 shard stays for that long at least, whatever the new feed's grace period is. The `find` brings along
@@ -114,12 +168,22 @@ A run holds its batch, the index and a few shards in memory. With three million 
 batch), the first load took 15 s and 2 GB, and deleting one product took 0.06 s and 23 MB. To use
 less memory, load a catalog in several batches. A repair took about 1 s more, to read every shard.
 
+With `--keep-changes`, changing 1,000 scattered products there gave a step of 260 KB, and took 3.0 s
+in place of 2.6 s. Changing nearly all took 10 s in place of 8 s, and no more memory. A step is
+written as the run goes, so it needs room on the disk even if it turns out too large to list.
+
 ## What's proved, and what isn't
 Proved, for every input:
 - **Each product exactly once.** A new index gives every product that the batch didn't touch, every
   accepted change and nothing else, with no id twice, however its shards were split and joined. A
   product only disappears if the batch deletes it, or a repair finds its shard lost. One whose
   change is refused stays as it was, and the exit code isn't 0.
+- **Steps lead to the catalog.** A new step has one line for each product that differs, in order of
+  id, and no others. The listed steps have no gap, so a partner who has the catalog of any one's
+  `from`, and applies it and all later ones, has just the products in the shards.
+- A new change file is within the size limit. A new generation lists at most N steps, which total
+  fewer bytes than its shards, or else none. It lists none if a shard was lost.
+- Only a repair takes a change file as lost, and only if it's missing or fails `verify`'s check.
 - Only a repair takes any shard as lost, and only if its file is missing, is too long or fails the
   check that `verify` makes. Each other shard has passed that check. The new index only names a lost
   shard if the run has saved it again, or found it mended.
@@ -131,17 +195,17 @@ Proved, for every input:
   are read from a shard are all the lines of its file.
 - Before a switch, each shard of the new index was in the old one, or this run has saved it or found
   it there with the same contents.
-- The shards that a switch adds or retires are recorded before it. Recovery syncs the index's
+- The files that a switch adds or retires are recorded before it. Recovery syncs the index's
   folder, reads the clocks, and counts each grace period down in full from the saved record. Setting
   the date or rebooting can't make the count run fast.
-- Recovery never removes a shard that's in the index, or that's recorded as having grace left. If it
-  succeeds, it has removed every other shard that it found.
+- Recovery never removes a shard or a change file that's in the index, or that's recorded as having
+  grace left. If it succeeds, it has removed every other one that it found.
 - `inherit` removes nothing, and only saves a shard under the SHA-256 of its contents. If it can
-  read the old index, it records at least that grace period for each of its shards, and no later
+  read the old index, it records at least that grace period for each of its files, and no later
   switch shortens that.
 - `init` never replaces an index, or writes an empty one where it finds shards. It only succeeds
   once it has saved an index, or found one with the same settings.
-- `verify` only passes a feed once it has read every shard of the index, and found it as described.
+- `verify` only passes a feed once it has read every file of the index, and found it as described.
 - Writing a shard, switching the index and recovering all need the feed's exclusive lock, which the
   compiler checks. A run takes it only once.
 
@@ -151,6 +215,9 @@ Where the proofs stop:
   the whole new index. It also supposes that a name always stands for the same products. That takes
   a hash with no collisions, and a product's JSON that is one line and has its id, which is only
   tested.
+- The one about steps supposes the same, and that the old index's steps were right, that a state
+  stands for one catalog, and that no product's line is a deletion's. It would hold if no step were
+  ever listed. That the right ones are, and how a deletion and a state are spelled, is only tested.
 - When a product's variants change, it's proved to get the line that `with_variants` returns, if
   that fits. Whether that's the right line is only tested.
 - They're about the file calls that one run makes, and not about what a crash leaves on the disk.
@@ -158,13 +225,16 @@ Where the proofs stop:
   line runs the right command with the right settings, and exits with 2 or 3 when that fails.
 
 Checked at run time: each index that's read is checked for sizes and overlaps, and each shard that's
-read for its hash, its order and its entry. Just before a switch, each shard of the new index is
-checked to be there with its stated size, and it's proved that none is published unchecked.
+read for its hash, its order and its entry. A change file is checked for its hash and size, and an
+index that keeps changes for its state. Just before a switch, each file of the new index is checked
+to be there with its stated size, and it's proved that none is published unchecked.
 
 Only tested:
 - Reading and writing JSON, several changes to one product in a batch, changes to single variants,
   and that ids are ordered byte by byte. Generated batches are compared with a plain model, and so
   is every run of up to four changes to one product, from seven samples.
+- That a step has as few files as it can, that shards are the same whatever N is, what `changes`
+  prints, and which steps a repair drops. That steps stay right through crashes and a restore.
 - That small neighbors are joined, and other shards are left alone.
 - That a batch is all or nothing, that grace periods hold and that recovery leaves nothing behind,
   through kills, power cuts, stalls, disk errors and overlapping runs. These are simulated at each

@@ -1,16 +1,14 @@
 # Notes
 
 ## Open questions
-- **How does a caller of `changes` learn the state that it reached?** It prints only the steps'
-  lines, and the index may be switched just before or after it runs. Here README.md has the caller
-  hold the feed's lock while it runs `changes` and reads the index.
+None.
 
 ## Rules that always hold
 1. Whichever index a partner reads, it gives them each product exactly once, with all its variants.
 2. No shard or change file is over the size limit. A product that can't fit in a shard is refused.
 3. The name of a shard or a change file never refers to different contents.
 4. A partner can fetch every shard and change file of an index for the grace period that it
-   promised, counted from when that index or its whole feed was replaced.
+   promised, counted from when that index or its whole feed was replaced. `set` can't shorten it.
 5. A shard that a batch doesn't change keeps its name, unless it's joined to a small neighbor.
 6. A run publishes all that it accepted or nothing, whatever crashes and whatever else is running.
 7. Recovery leaves no shard or change file behind that no partner can need.
@@ -22,19 +20,24 @@
 13. A partner who has the catalog of a step's `from`, and applies that step and all later ones, has
     exactly the catalog in that index's shards, even after refusals, crashes, repairs and restores.
 14. Shards come out the same whatever `--keep-changes` is.
+15. `set` leaves the index's shards, state and generation as they were.
+16. Both settings change together or not at all, whatever crashes and whatever else is running.
 
 ## Other rules
 - A refusal doesn't stop its batch. The product stays as it was last published.
-- An interrupted switch counts as published, since a partner may have seen it, so its shards get a
-  grace period. Those of a run that died any earlier are removed at once.
+- An interrupted switch counts as published, since a partner may have seen it, so its files get the
+  grace period that it promised. Those of a run that died any earlier are removed at once.
 - Grace doesn't run while the machine is off.
 - A batch needn't mark its end, so one that's cut off between two lines is published as if whole.
 - No space is set aside for recovery. If a switch leaves no room for retired.json, runs fail until
   some other space is freed.
 - A feed may be replaced by hand. Rule 4 then depends on the steps in README.md.
 - Writers are on one machine.
-- `init` fixes the size limit, the grace period and `--keep-changes`. Run again, it does nothing if
-  they're the same, and fails if they aren't. It also fails in a folder with shards but no index.
+- `init` fixes the size limit. Run again, it does nothing if its options, with their defaults, are
+  the settings now in force, and fails if they aren't. It also fails in a folder with shards but no
+  index.
+- `set` checks and recovers as `apply` does, even if nothing differs.
+- The files of a step that `set` drops get the grace period that was in force before it.
 - A product's size is its compact JSON and a newline. 1MB is 1,000,000 bytes, and 1MiB is 1,048,576.
 - Ids and skus are strings that aren't empty, and are compared byte by byte.
 - Members are published in order of name. Numbers keep their spelling, and variants their order.
@@ -48,8 +51,9 @@
 - A new variant goes last. One that a batch deletes and puts back keeps its place.
 - A batch that changes nothing leaves the index and its generation alone, unless it's a repair that
   drops steps. So an index from before `--keep-changes` only gains its new members at its next
-  generation. `changes` works out its state meanwhile.
-- An index that keeps changes is damaged if its `state` isn't that of its shards.
+  generation, or when `set` changes a setting. `changes` works out its state meanwhile.
+- An index that keeps changes is damaged if its `state` isn't that of its shards. So `set` won't
+  turn `--keep-changes` on while it's wrong, and exits with 3. The next generation puts it right.
 - A change file that's listed twice counts twice toward the steps' total size.
 - Each change file is filled before the next is begun. If a deletion's line can't fit in one, which
   takes a shard that was made by hand, the index lists no steps.
@@ -59,8 +63,8 @@
 - A grace period begins once the switch is durable, or at the next run after a crash. It only counts
   time that both the date and the machine's uptime show.
 - If retired.json is missing, each shard that isn't in the index gets a new grace period, but a
-  longer one that was inherited is forgotten. If it's damaged, `apply` and `recover` fail until
-  someone deletes it, and `inherit` takes it as missing.
+  longer one from before a `set` or a replacement is forgotten. If it's damaged, `apply`, `set` and
+  `recover` fail until someone deletes it, and `inherit` takes it as missing.
 - Each shard of a replaced feed gets that feed's whole grace period, from the first run after the
   move. `recover` doesn't count a shard as still in grace while it's in the index.
 - An intact copy with the same name mends a lost shard. When `apply` stops for one at its first

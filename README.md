@@ -106,11 +106,12 @@ generation 2: 2 products in 1 shard (0 kept, 1 new, 1 retired)
 $ shardfeed changes store $state
 {"deleted":"cap"}
 {"id":"mug","variants":[{"sku":"red"}]}
+shardfeed: reached b02c3c70d88f2c7f269132b84d67262677dffc038377bf3c1c36d3cd0a30d2fa
 ```
 
 It checks every file that it needs before it prints any, and exits with 3 if one is missing or
-damaged. It takes no lock, and doesn't print the state that it reached. To be sure of that while
-batches may be running, run it and read the index under one `flock FEED`.
+damaged. Whenever it exits with 0, it ends by writing the state that its lines lead to on standard
+error. Pass that the next time. It takes no lock, and needs none while batches run.
 
 ## Repairing a feed
 If a shard is missing or damaged and you have no copy, send its products again with `--repair`. That

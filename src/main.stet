@@ -251,6 +251,12 @@ fn print_changes(path: Path, state: State) -> u8 {
   files = steps.flat_map(step => step.files)
   for file in files { _ = disk.read_changes(feed, file) }
   for file in files { Console.print(disk.read_changes(feed, file)) }
+
+  // A caller who didn't get every line hasn't reached that state.
+  if Stdout.flush() is :done {
+    Log.line("shardfeed: reached {system.unquoted_line(current.state())}")
+  }
+
   0
 }
 

@@ -1130,6 +1130,11 @@ test "whatever fails, a repair that drops steps can be repeated" with scenarios 
 
 fn changes_since(state: Str) -> CommandResult { run_command("changes feed {state}") }
 
+// How changes ends if these lines lead to the current index.
+fn caught_up_by(lines: Str) -> CommandResult {
+  CommandResult { stdout: lines, stderr: "shardfeed: reached {fetch_index().state}\n" }
+}
+
 const first_step: Text = new_c + "\n" + `{"deleted":"e"}` + "\n"
 const second_step: Text = `{"id":"e","variants":[]}` + "\n" + `{"deleted":"i"}` + "\n"
 
@@ -1140,9 +1145,9 @@ const no_step = CommandResult {
 
 test "changes prints the steps since a state, for as long as they're listed" with scenarios {
   with_two_steps(_ => {
-    expect changes_since(first_state) == CommandResult { stdout: first_step + second_step }
-    expect changes_since(second_state) == CommandResult { stdout: second_step }
-    expect changes_since(fetch_index().state) == CommandResult {}
+    expect changes_since(first_state) == caught_up_by(first_step + second_step)
+    expect changes_since(second_state) == caught_up_by(second_step)
+    expect changes_since(fetch_index().state) == caught_up_by("")
 
     expect send([put_bare("k"), `{"op":"put_variant","id":"k","variant":{"sku":"x"}}`]).stdout
       == "generation 4: 5 products in 5 shards (4 kept, 1 new, 0 retired)\n"
@@ -1155,10 +1160,10 @@ test "if a state has come back, changes starts from its last time" with scenario
     _ = send([put("a", 190), put("b", 50)])
     state = fetch_index().state
     for bytes in [51, 50] { _ = send([put("b", bytes)]) }
-    expect changes_since(state) == CommandResult {}
+    expect changes_since(state) == caught_up_by("")
     _ = send([put("b", 52)])
     expect listed_states().size == 3
-    expect changes_since(state) == CommandResult { stdout: product_line("b", 52) + "\n" }
+    expect changes_since(state) == caught_up_by(product_line("b", 52) + "\n")
   })
 }
 
@@ -1178,11 +1183,11 @@ test "changes prints nothing if a file that it needs is bad, and doesn't mind th
     spoil(each(Fate.all[1..]), paths[1])
     outcome = changes_since(first_state)
     expect outcome.exit_code == 3 and outcome.stdout == "" and outcome.stderr.contains(paths[1])
-    expect changes_since(second_state) == CommandResult { stdout: second_step }
+    expect changes_since(second_state) == caught_up_by(second_step)
 
     expect repair([]).exit_code == 0
     expect changes_since(first_state) == no_step
-    expect changes_since(second_state) == CommandResult { stdout: second_step }
+    expect changes_since(second_state) == caught_up_by(second_step)
   })
 }
 
@@ -1192,7 +1197,7 @@ test "a feed from an earlier version has a state, and keeps no changes" with sce
     saved = read_file("feed/public/index.json") else panic("the index is missing")
     earlier = saved.cut_text(`,"keep_changes"`).0 + `}`
     write_file("feed/public/index.json", earlier)
-    expect changes_since(state) == CommandResult {}
+    expect changes_since(state) == CommandResult { stderr: "shardfeed: reached {state}\n" }
     expect run_command("init feed --max-shard-size 40") == CommandResult {}
     expect send([]).exit_code == 0 and read_file("feed/public/index.json") == earlier
     expect send([put_bare("g")]).exit_code == 0 and fetch_index().state != state
@@ -1204,6 +1209,23 @@ test "changes reads one index, even if a batch overtakes it" with scenarios {
   with_two_steps(_ => {
     write_file("batch", delete("a"))
     check_concurrent("changes feed {first_state}", "apply feed batch", reads: ["cat feed"])
+  })
+}
+
+test "changes gives the state that its lines lead to, even if a batch overtakes it" with scenarios {
+  with_two_steps(_ => {
+    earlier = caught_up_by(second_step)
+    operation = each(1..=60)
+    (outcome, batch) = sim.pause_at_file_operation(
+      operation,
+      1m,
+      () => changes_since(second_state),
+      _ => send([delete("g"), put_bare("k")]),
+    )
+
+    if operation == 60 { expect batch is none }  // So no operation was left out.
+    third_step = `{"deleted":"g"}` + "\n" + `{"id":"k","variants":[]}` + "\n"
+    expect outcome == earlier or outcome == caught_up_by(second_step + third_step)
   })
 }
 

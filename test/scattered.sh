@@ -19,6 +19,12 @@ products 1 0 2000 | publish
 expect_equal "$(flock feed "$PROGRAM" changes feed "$loaded")" "$(products 1 0 2000)"
 restocked=$(state)
 
+# It ends with the state that it reached, unless its output was lost.
+expect_equal "$("$PROGRAM" changes feed "$loaded" 2>&1 | tail -n 1)" "shardfeed: reached $restocked"
+code=0
+"$PROGRAM" changes feed "$loaded" > /dev/full 2> errors || code=$?
+expect_equal "$code $(grep -c reached errors)" "101 0"
+
 # The two steps together would be larger than the shards, so the first is dropped.
 products 2 1 1 | publish
 expect_equal "$("$PROGRAM" changes feed "$restocked" | cksum)" "$(products 2 1 1 | cksum)"

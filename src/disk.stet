@@ -401,17 +401,18 @@ pub fn publish(feed: LockedFeed, state: Recovered, next: Index) {
   // The ledger is saved first, or a crash would make the shards of one of the two indexes look as
   // if never published.
   claim before save_index(_, _) {
-    last save_ledger(_, saved) returned _ and every name: Text {
-      state.index.lists(name) == next.lists(name) or saved.switching.has(name)
-    }
+    last save_ledger(_, saved) returned _ and saved.covers(state.index, next)
   }
 
   // The grace periods of earlier switches go on as they were.
   claim before save_ledger(_, saved) {
     identical(saved.grace_left, state.ledger.grace_left)
-      and identical(saved.inherited, state.ledger.inherited)
+      and (next.grace != state.index.grace or identical(saved.promised, state.ledger.promised))
       and saved.as_of == state.ledger.as_of
-      and every name in state.ledger.switching { saved.switching.has(name) }
+      and (every name in state.ledger.switching { saved.switching.has(name) })
+      and every name: Text {
+        period_of(saved.promised, name) >= period_of(state.ledger.promised, name)
+      }
   }
 
   // A power cut can't keep the index and lose the name of one of its shards.
@@ -572,7 +573,7 @@ pub fn inherit(feed: LockedFeed, replaced: Feed, last_index: Index) {
   claim if succeeds { save_ledger returned _ }
   claim before save_ledger(_, saved) {
     last Ledger.owed(_, last_index, _) returned owed
-      and every name: Text { period_of(saved.inherited, name) >= period_of(owed, name) }
+      and every name: Text { period_of(saved.promised, name) >= period_of(owed, name) }
   }
 
   now = read_clocks()
@@ -581,8 +582,8 @@ pub fn inherit(feed: LockedFeed, replaced: Feed, last_index: Index) {
 
   // Each of its shards gets a whole period, since the index that named it may have been lost.
   theirs.switching.extend(shard_names(replaced))
-  inherited = longest(ours.inherited, theirs.owed(last_index, now))
-  save_ledger(feed, Ledger { ..ours, inherited })
+  promised = longest(ours.promised, theirs.owed(last_index, now))
+  save_ledger(feed, Ledger { ..ours, promised })
 
   for name in shard_names(replaced) {
     if intact_copy(feed.served, name) is none and intact_copy(replaced, name) is some(contents) {

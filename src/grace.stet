@@ -34,8 +34,9 @@ pub data Ledger {
   // The shards that are in only one of the two indexes of a switch. Their grace hasn't begun, since
   // partners can read the old index until the switch is over, however long that takes.
   switching: Set<Text> = Set(),
-  // What's owed to the partners of a feed that this one replaces. That hasn't begun either.
-  inherited: Map<Text, time.Seconds> = Map(),
+  // What's owed to the partners of an index whose period may not be the current one's: that of a
+  // feed that this one replaces, or either index of a change of period. That hasn't begun either.
+  promised: Map<Text, time.Seconds> = Map(),
   // A shard that's in the index may be here too, as an earlier index may have promised it longer.
   grace_left: Map<Text, time.Seconds> = Map(),
   as_of: Clocks,
@@ -43,27 +44,46 @@ pub data Ledger {
 
 pub Ledger is Json {
   is_saved = true
-  inherited as "inherited_seconds"
+  promised as "inherited_seconds"
   grace_left as "grace_seconds_left"
 }
 
 pub fn Ledger.holds(self, name: Str) -> Bool {
-  @switching.has(name) or @inherited.has(name) or @grace_left.has(name)
+  @switching.has(name) or @promised.has(name) or @grace_left.has(name)
+}
+
+// Whether this holds the shards of both indexes, whichever is there after a crash.
+pub spec fn Ledger.covers(self, from: Index, to: Index) -> Bool {
+  every name: Text {
+    if from.grace == to.grace {
+      from.lists(name) == to.lists(name) or @switching.has(name)
+    } else {
+      (not from.lists(name) or period_of(@promised, name) >= from.grace)
+        and (not to.lists(name) or period_of(@promised, name) >= to.grace)
+    }
+  }
 }
 
 // The ledger to save before a switch. It has the new shards too, because a power cut can bring the
 // old index back after a partner has read the new one.
 pub fn Ledger.before_switch(self, from: Index, to: Index) -> Ledger {
-  // Whichever index is there after a crash, the other one's shards are held.
-  claim every name: Text {
-    from.lists(name) == to.lists(name) or result.switching.has(name)
-  }
-
+  claim result.covers(from, to)
   claim every name in @switching { result.switching.has(name) }
   claim identical(result.grace_left, @grace_left) and result.as_of == @as_of
-  claim identical(result.inherited, @inherited)
+  claim every name: Text {
+    period_of(result.promised, name) >= period_of(@promised, name)
+  }
+
+  claim if from.grace == to.grace { identical(result.promised, @promised) }
 
   (before, after) = (from.names(), to.names())
+
+  // Even a shard that's in both needs a record then, as it may be retired under the shorter period.
+  if from.grace != to.grace {
+    by_either = longest(each_with(before, from.grace), each_with(after, to.grace))
+    return Ledger { ..self, promised: longest(@promised, by_either) }
+  }
+
   Ledger {
     ..self,
     switching: @switching.union(before.difference(after)).union(after.difference(before)),
@@ -72,6 +92,27 @@ pub fn Ledger.before_switch(self, from: Index, to: Index) -> Ledger {
 
 pub spec fn period_of(periods: Map<Text, time.Seconds>, name: Text) -> Duration {
   periods.get(name) else 0s
+}
+
+fn each_with(names: Set<Text>, period: Duration) -> Map<Text, time.Seconds> {
+  claim every name: Text {
+    if names.has(name) { result.get(name) == period } else { not result.has(name) }
+  }
+
+  var periods = Map<Text, time.Seconds>()
+  for name in names {
+    invariant every other: Text {
+      if not _rest.has(other) and names.has(other) {
+        periods.get(other) == period
+      } else {
+        not periods.has(other)
+      }
+    }
+
+    periods[name] = period
+  }
+
+  periods
 }
 
 // Gives each shard the longer of its two periods, and leaves out those that have run out.
@@ -103,7 +144,7 @@ pub fn longest(
 
 // The ledger as of `now`, which has to be read once `current` is durable.
 pub fn Ledger.settled(self, current: Index, now: Clocks) -> Ledger {
-  claim result.switching.is_empty() and result.inherited.is_empty() and result.as_of == now
+  claim result.switching.is_empty() and result.promised.is_empty() and result.as_of == now
 
   // A shard gets a whole grace period each time that it leaves the index, and is held exactly until
   // all of its periods have run out.
@@ -126,21 +167,8 @@ pub fn Ledger.settled(self, current: Index, now: Clocks) -> Ledger {
     aged[name] = left - passed
   }
 
-  retired = @switching.difference(current.names())
-  var begun = Map<Text, time.Seconds>()
-  for name in retired {
-    invariant every other: Text {
-      if not _rest.has(other) and retired.has(other) {
-        begun.get(other) == current.grace
-      } else {
-        not begun.has(other)
-      }
-    }
-
-    begun[name] = current.grace
-  }
-
-  Ledger { grace_left: longest(aged, longest(begun, @inherited)), as_of: now }
+  begun = each_with(@switching.difference(current.names()), current.grace)
+  Ledger { grace_left: longest(aged, longest(begun, @promised)), as_of: now }
 }
 
 pub spec fn Ledger.left_at(self, name: Text, current: Index, now: Clocks) -> Duration {
@@ -156,7 +184,7 @@ pub spec fn Ledger.left_at(self, name: Text, current: Index, now: Clocks) -> Dur
     0s
   }
 
-  max(aged, max(begun, period_of(@inherited, name)))
+  max(aged, max(begun, period_of(@promised, name)))
 }
 
 // How long partners may need each shard of a feed, if it's replaced while it has this index.

@@ -1,4 +1,4 @@
-import ./index { Entry }
+import ./index { Entry, GracePeriod }
 
 fn clocks(date: Duration, uptime: Duration) -> Clocks {
   Clocks { date: Moment.epoch() + date, uptime }
@@ -7,10 +7,10 @@ fn clocks(date: Duration, uptime: Duration) -> Clocks {
 fn at(time: Duration) -> Clocks { clocks(time, time) }
 fn shard_name(digit: Str) -> Text { digit.repeat(64) + ".jsonl" }
 
-// An index of one shard, with a minute's grace.
-fn index_of(digit: Str) -> Index {
+// An index of one shard.
+fn index_of(digit: Str, grace: GracePeriod = 1m) -> Index {
   entry = Entry { name: shard_name(digit), first_id: "p", last_id: "p", products: 1, bytes: 50 }
-  Index.empty(100, 1m).followed_by([entry])
+  Index.empty(100, grace).followed_by([entry])
 }
 
 fn Ledger.switch(self, from: Str, to: Str, time: Duration) -> Ledger {
@@ -41,4 +41,18 @@ test "a shard that comes back and leaves again gets a new grace period" {
 test "if a switch is undone, the new index's shards get the grace period" {
   ledger = Ledger { as_of: at(0s) }.before_switch(index_of("a"), index_of("b"))
   expect ledger.settled(index_of("a"), at(1h)).grace_left.keys() == [shard_name("b")]
+}
+
+test "after a change of period, a shard gets the longer one, even if the switch was undone" {
+  (long, short) = (index_of("a", 1h), index_of("a", 1m))
+  (from, to) = each((long, short), (short, long))
+  ledger = Ledger { as_of: at(0s) }.before_switch(from, to).settled(short, at(10h))
+  expect ledger.switch("a", "b", 10h + 20m).grace_left.get(shard_name("a")) == 40m
+  expect ledger.switch("a", "b", 11h - 1s).grace_left.get(shard_name("a")) == 1m
+}
+
+test "a shard that leaves as the period changes gets the one that its index promised" {
+  next = index_of("b", each(0s, 1h))
+  ledger = Ledger { as_of: at(0s) }.before_switch(index_of("a"), next).settled(next, at(10h))
+  expect ledger.grace_left.get(shard_name("a")) == 1m
 }

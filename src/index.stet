@@ -155,6 +155,13 @@ pub fn Index.followed_by(self, take shards: List<Entry>, step: List<ChangeFile>?
   Index { ..self, generation: @generation + 1, saved_state: state_of(shards), steps, shards }
 }
 
+// An index that an earlier version wrote gains its state here, so that partners can remember it.
+pub fn Index.with_settings(self, grace: GracePeriod, keep_changes: StepLimit) -> Index {
+  if grace == @grace and keep_changes == @keep_changes { return self }
+  saved_state: State = @saved_state else @state()
+  Index { ..self, grace, keep_changes, saved_state, steps: @steps.last_items(keep_changes) }
+}
+
 // Drops each step that lists one of these files. A partner couldn't get past it, so the older steps
 // go too.
 pub fn Index.without_changes(self, lost: Set<Text>) -> Index {

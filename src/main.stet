@@ -52,7 +52,8 @@ claim before disk.publish(feed, _, next) { disk.has_found_all(feed.served, next)
 data Options { command: Command }
 
 type Command =
-  | init(feed: cli.File, Policy)  // start an empty feed in the folder FEED
+  | init(feed: cli.File, Policy)     // start an empty feed in the folder FEED
+  | set(feed: cli.File, Adjustment)  // change a feed's settings, and print those now in force
   // publish a batch of changes, from a file or -
   | apply(feed: cli.File, changes: cli.FileOrDash, Mode)
   | recover(feed: cli.File)  // remove the shards that no partner can need
@@ -67,6 +68,11 @@ data Policy {
   keep_changes: StepLimit = 0,    // how many generations' changes to publish beside the shards
 }
 
+data Adjustment {
+  grace: Period?,            // how long an index's shards stay after it's replaced
+  keep_changes: StepLimit?,  // how many generations' changes to publish beside the shards
+}
+
 data Mode {
   repair: Bool,  // take each missing or damaged shard as empty, and drop each broken step
 }
@@ -79,6 +85,7 @@ Policy is cli.Cli {
   max_shard_size as "--max-shard-size SIZE", keep_changes as "--keep-changes N"
 }
 
+Adjustment is cli.Cli { keep_changes as "--keep-changes N" }
 Mode is cli.Cli
 
 const exit_refused: u8 = 1
@@ -127,13 +134,23 @@ fn summary(was: Index, now: Index) -> Text {
   "{describe(now)} ({turnover})"
 }
 
+// Publishes an index, unless it's the current one. Returns what went wrong in cleaning up
+// afterward.
+fn switch(feed: disk.LockedFeed, state: disk.Recovered, next: Index) -> LogLine? {
+  if next == state.index { return none }
+  disk.check_files(feed.served, next)  // One may have been lost since the run began.
+  disk.publish(feed, state, next)
+  _ = disk.recover(feed) catch e { return "{e}" }
+  none
+}
+
 // What became of a batch that was published.
 data Outcome {
   summary: Text,
   losses: List<Loss>,
   lost_changes: Set<Text>,
   refusals: List<Refusal>,
-  cleanup_problem: LogLine? = none,
+  cleanup_problem: LogLine?,
 }
 
 fn update(path: Path, take changes: List<Change>, mode: Mode) -> Outcome {
@@ -174,14 +191,21 @@ fn update(path: Path, take changes: List<Change>, mode: Mode) -> Outcome {
   next =
     rewriting.rewrite(feed, state.index, lost, lost_changes, changes, edit refusals, edit losses)
 
-  var outcome = Outcome { summary: summary(state.index, next), losses, lost_changes, refusals }
-  if next != state.index {
-    disk.check_files(feed.served, next)  // One may have been lost while the batch ran.
-    disk.publish(feed, state, next)
-    _ = disk.recover(feed) catch e { outcome.cleanup_problem = "{e}" }
+  cleanup_problem = switch(feed, state, next)
+  Outcome { summary: summary(state.index, next), losses, lost_changes, refusals, cleanup_problem }
+}
+
+fn report_missing(missing: disk.MissingFiles) -> u8 {
+  for name in missing.files {
+    Log.line("shardfeed: {name} is missing or has the wrong size")
   }
 
-  outcome
+  Log.line("shardfeed: nothing was published. Restore each from a copy, or use apply --repair")
+  exit_failed
+}
+
+fn report_cleanup(problem: LogLine) -> u8 {
+  io.report(exit_failed, "shardfeed: published, but couldn't clean up: {problem}")
 }
 
 // It reads and prints without the lock, so that a slow pipe doesn't hold up other runs.
@@ -190,12 +214,7 @@ fn apply(feed: Path, file: Path?, mode: Mode) -> u8 {
 
   changes = read_batch(file) catch e { return io.report(exit_bad_input, "shardfeed: {e}") }
   outcome = update(feed, changes, mode) catch disk.MissingFiles(missing) {
-    for name in missing.files {
-      Log.line("shardfeed: {name} is missing or has the wrong size")
-    }
-
-    Log.line("shardfeed: nothing was published. Restore each from a copy, or use apply --repair")
-    return exit_failed
+    return report_missing(missing)
   }
 
   for loss in outcome.losses { Log.line("shardfeed: {loss}") }
@@ -205,11 +224,33 @@ fn apply(feed: Path, file: Path?, mode: Mode) -> u8 {
 
   for refusal in outcome.refusals { Log.line("shardfeed: {refusal}") }
   Console.print(outcome.summary)
-  if outcome.cleanup_problem is some(problem) {
-    return io.report(exit_failed, "shardfeed: published, but couldn't clean up: {problem}")
+  if outcome.cleanup_problem is some(problem) { return report_cleanup(problem) }
+  if outcome.refusals.is_empty() { 0 } else { exit_refused }
+}
+
+// Returns the index now in force, and what went wrong in cleaning up after its switch.
+fn adjust(path: Path, wanted: Adjustment) -> (Index, LogLine?) {
+  feed = disk.lock(path, remakes_shard_folder: true)
+  disk.check_files(feed.served, disk.read_index(feed.served))
+
+  // What a crashed run retired has to get the period that was in force then.
+  state = disk.recover(feed)
+  was = state.index
+  next = was.with_settings(wanted.grace else was.grace, wanted.keep_changes else was.keep_changes)
+
+  // A wrong state goes unnoticed while no changes are kept, but would then stop every command.
+  if next.flaw() is some(flaw) { fail disk.Problem.damaged(path.display(), flaw) }
+  cleanup_problem = switch(feed, state, next)
+  (next, cleanup_problem)
+}
+
+fn set(feed: Path, wanted: Adjustment) -> u8 {
+  (current, cleanup_problem) = adjust(feed, wanted) catch disk.MissingFiles(missing) {
+    return report_missing(missing)
   }
 
-  if outcome.refusals.is_empty() { 0 } else { exit_refused }
+  Console.print("grace_seconds {json.encode(current.grace)}, keep_changes {current.keep_changes}")
+  if cleanup_problem is some(problem) { report_cleanup(problem) } else { 0 }
 }
 
 fn recover(feed: Path) -> u8 {
@@ -315,6 +356,7 @@ fn inherit(path: Path, replaced_path: Path) -> u8 {
 fn run(command: Command) -> u8 {
   match command {
     :init(feed, policy) => init(feed.path(), policy)
+    :set(feed, wanted) => set(feed.path(), wanted)
     :apply(feed, changes, mode) => apply(feed.path(), changes.path(), mode)
     :recover(feed) => recover(feed.path())
     :cat(feed) => cat(feed.path())

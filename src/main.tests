@@ -119,8 +119,8 @@ test "a folder that isn't a feed is refused" with scenarios {
     write_file("photos/cat.jpg", "")
     folder: Str = each("photos", "nowhere")
     stderr = "shardfeed: \"{folder}\" has no index. To start a feed there, use init\n"
-    for command in ["apply {folder} -", "cat {folder}", "recover {folder}", "verify {folder}"] {
-      expect run_command(command) == CommandResult { exit_code: 3, stderr }
+    for command in ["apply F -", "cat F", "recover F", "set F --grace 1h", "verify F"] {
+      expect run_command(command.replace("F", folder)) == CommandResult { exit_code: 3, stderr }
     }
   })
 }
@@ -1034,10 +1034,13 @@ test "a shard counts as new, even if it was listed as a change file" with scenar
   })
 }
 
+fn saved_index() -> Text {
+  read_file("feed/public/index.json") else panic("the index is missing")
+}
+
 test "an index that gives the wrong state is damaged" with scenarios {
   with_two_steps(_ => {
-    saved = read_file("feed/public/index.json") else panic("the index is missing")
-    write_file("feed/public/index.json", saved.replace(fetch_index().state, first_state))
+    write_file("feed/public/index.json", saved_index().replace(fetch_index().state, first_state))
     outcome = run_command(each("verify feed", "apply feed -"))
     expect outcome.exit_code == 3 and outcome.stderr.contains("the state is wrong")
   })
@@ -1191,12 +1194,17 @@ test "changes prints nothing if a file that it needs is bad, and doesn't mind th
   })
 }
 
+// Takes out the members that the index didn't have before --keep-changes, and returns what's left.
+fn backdate_index() -> Text {
+  earlier = saved_index().cut_text(`,"keep_changes"`).0 + `}`
+  write_file("feed/public/index.json", earlier)
+  earlier
+}
+
 test "a feed from an earlier version has a state, and keeps no changes" with scenarios {
   with_three_shards(_ => {
     state = fetch_index().state
-    saved = read_file("feed/public/index.json") else panic("the index is missing")
-    earlier = saved.cut_text(`,"keep_changes"`).0 + `}`
-    write_file("feed/public/index.json", earlier)
+    earlier = backdate_index()
     expect changes_since(state) == CommandResult { stderr: "shardfeed: reached {state}\n" }
     expect run_command("init feed --max-shard-size 40") == CommandResult {}
     expect send([]).exit_code == 0 and read_file("feed/public/index.json") == earlier
@@ -1260,5 +1268,110 @@ test "a restored backup brings back its own steps, and keeps the files of the la
     for published in [last, fetch_index()] { follow_steps(published, edit catalogs) }
     expect listed_states().size == 2 and changes_since(last.state) == no_step
     expect_no_leftovers(1s)
+  })
+}
+
+fn run_set(options: Str) -> CommandResult { run_command("set feed {options}") }
+
+fn in_force(seconds: Str, keep_changes: Int) -> CommandResult {
+  CommandResult { stdout: "grace_seconds {seconds}, keep_changes {keep_changes}\n" }
+}
+
+test "set turns on steps and grace in an earlier version's feed, and batches keep them"
+    with scenarios {
+  with_tool(() => {
+    expect run_command("init feed --max-shard-size 40 --grace 0s") == CommandResult {}
+    _ = send(["a", "b", "c", "d"].map(id => put_bare(id)))
+    _ = backdate_index()
+    state = "68dab124b558bc137f2cca061f4f579060d423cd56da4c804f0b42dfef1ad6ba"
+    expect run_set("--grace 1h --keep-changes 5") == in_force("3600", 5)
+    expect fetch_index().state == state
+
+    expect send([delete("a")]).stdout
+      == "generation 2: 3 products in 3 shards (3 kept, 0 new, 1 retired)\n"
+    expect run_command("recover feed").stdout == "0 shards removed, 1 still in grace\n"
+    expect fetch_index().state == "a9dc72a6a1a22de798a8915a2847f96dfb0fd35fa56a0517a4f2fab3569ea96d"
+    expect changes_since(state) == caught_up_by(`{"deleted":"a"}` + "\n")
+
+    expect run_set("--keep-changes 0") == in_force("3600", 0)
+    expect changes_since(state) == no_step
+  })
+}
+
+test "set refuses the size limit, and values that make no sense" with scenarios {
+  with_feed(() => {
+    for options in [
+      "--grace 2h --max-shard-size 80",
+      "--grace=-1s --keep-changes 1",
+      "--grace soon",
+      "--grace 2h --keep-changes=-1",
+      "--keep-changes 1.5",
+    ] {
+      outcome = run_set(options)
+      expect outcome.exit_code == 2 and outcome.stdout == ""
+    }
+
+    expect run_set("") == in_force("60", 0)
+  })
+}
+
+test "set spells the settings as the index does, and init compares with them" with scenarios {
+  with_feed(() => {
+    (period, seconds): (Str, Str) =
+      each(("0s", "0"), ("1us", "0.000001"), ("1500ms", "1.5"), ("900000h", "3240000000"))
+    most = each(0, 1000, Int.max_value())
+    options = "--grace {period} --keep-changes {most}"
+    expect run_set(options) == in_force(seconds, most)
+    expect saved_index().contains(`"grace_seconds":` + seconds + ",")
+    expect run_command("init feed --max-shard-size 200 {options}") == CommandResult {}
+    expect run_command("init feed --max-shard-size 200 --grace 1m").exit_code == 3
+  })
+}
+
+test "if nothing differs, set leaves even an earlier version's index alone" with scenarios {
+  with_three_shards(_ => {
+    earlier = backdate_index()
+    expect run_set(each("", "--grace 60m", "--grace 1h --keep-changes 0")) == in_force("3600", 0)
+    expect saved_index() == earlier
+  })
+}
+
+test "set only changes the settings that it's given, and drops the oldest steps for good"
+    with scenarios {
+  with_two_steps(_ => {
+    var wanted = fetch_index()
+    for _ in 0..2 {
+      wanted.keep_changes = each(0..=3)
+      while wanted.changes.size > wanted.keep_changes { _ = wanted.changes.remove(0) }
+      expect run_set("--keep-changes {wanted.keep_changes}").exit_code == 0
+      expect fetch_index() == wanted
+    }
+
+    expect run_set("--grace 5s") == in_force("5", wanted.keep_changes)
+    expect fetch_index() == partner.Published { ..wanted, grace_seconds: 5s }
+  })
+}
+
+test "set makes apply's first check, even if nothing differs" with scenarios {
+  with_two_steps(paths => {
+    published = fetch_index()
+    path: Text = each(path_of(published.shards[0]), paths[1])
+    spoil(each(Fate.removed, Fate.cut), path)
+    expect run_set(each("", "--keep-changes 0", "--keep-changes 5")) == stopped_by([path])
+    expect fetch_index() == published
+  })
+}
+
+test "set doesn't turn on steps while the index's state is wrong" with scenarios {
+  with_three_shards(_ => {
+    wrong = saved_index().replace(fetch_index().state, first_state)
+    write_file("feed/public/index.json", wrong)
+    expect run_set("--keep-changes 5") == CommandResult {
+      exit_code: 3,
+      stderr: "shardfeed: \"feed\" is damaged: the state is wrong for its shards\n",
+    }
+
+    expect saved_index() == wrong and send([put_bare("g")]).exit_code == 0
+    expect run_set("--keep-changes 5") == in_force("3600", 5)
   })
 }

@@ -3,6 +3,7 @@ import codec
 import io
 import json { Json }
 import sha256
+import time
 import server/scenarios { main_host, read_file }
 
 // Each product's line, by its id.
@@ -15,7 +16,9 @@ pub data ListedStep { from: Text, files: List<ListedFile> }
 pub data Published is Json {
   generation: Int,
   max_shard_bytes: Int,
+  grace_seconds: time.Seconds,
   shards: List<Listed>,
+  keep_changes: Int,
   state: Text,
   changes: List<ListedStep>,
 }

@@ -7,7 +7,7 @@ import ./partner {
   Catalog, Published, delete, fetch_catalog, fetch_index, files_in, follow_steps, product_line, put,
 }
 
-pub const grace = 1m
+pub const grace = 1m  // The feed starts with this period, and is never set to a longer one.
 
 // A product has so few forms that its shards often leave and come back. Small ones share a shard.
 pub table Form | bytes: Int? {
@@ -27,10 +27,16 @@ pub type Event =
   | apply(Id, Form)
   // The run stalls before this file operation, for this long.
   | interrupt(Id, Form, operation: Int, Duration, Interruption)
+  | set(command: Text)
+  | interrupt_set(command: Text, operation: Int, Duration, Interruption)
   | recover
   | wait(Duration)
   | reboot(downtime: Duration)
   | set_date(by: Duration)
+
+pub fn Event.reboots(self) -> Bool {
+  self is :reboot(_) | :interrupt(_, _, _, _, :power_cut) | :interrupt_set(_, _, _, :power_cut)
+}
 
 data Sighting { index: Published, catalog: Catalog, last_seen: MonotonicTime }
 
@@ -51,14 +57,14 @@ pub fn History.new() -> History {
   start
 }
 
-// Reads the index, and then every file of each index that was there less than a grace period ago.
+// Reads the index, and then every file of each index that's still in the period that it promised.
 fn History.look(edit self) {
   now = Clock.monotonic()
   index = fetch_index()
   catalog = fetch_catalog(index)
   expect @possible.has(catalog)
 
-  @sightings.retain(seen => seen.index != index and now - seen.last_seen < grace)
+  @sightings.retain(seen => seen.index != index and now - seen.last_seen < seen.index.grace_seconds)
   for seen in @sightings { expect fetch_catalog(seen.index) == seen.catalog }
   @sightings.push(Sighting { index, catalog, last_seen: now })
   for seen in @sightings { follow_steps(seen.index, edit @catalogs) }
@@ -92,8 +98,9 @@ fn save_batch(id: Id, form: Form) -> Catalog {
   catalog
 }
 
-// Stalls a batch before one of its file operations, and returns what `look` saw there.
-pub fn interrupt_batch<T>(
+// Stalls a command before one of its file operations, and returns what `look` saw there.
+pub fn interrupt_run<T>(
+  command: Str,
   operation: Int,
   interruption: Interruption,
   look: concurrent fn() -> T,
@@ -101,7 +108,7 @@ pub fn interrupt_batch<T>(
   (_, seen) = sim.pause_at_file_operation(
     operation,
     3m,
-    () => run_command("apply feed batch"),
+    () => run_command(command),
     _ => {
       found = look()
       match interruption {
@@ -127,6 +134,13 @@ fn History.after_wait(self, time: Duration) -> History {
   later
 }
 
+fn History.interrupt(edit self, command: Str, operation: Int, stall: Duration, how: Interruption) {
+  @retired_at.clear()
+  if interrupt_run(command, operation, how, () => @after_wait(stall)) is some(later) {
+    self = later
+  }
+}
+
 pub fn History.play(edit self, event: Event) {
   match event {
     :apply(id, form) => @finish("apply feed batch", save_batch(id, form))
@@ -134,11 +148,11 @@ pub fn History.play(edit self, event: Event) {
     :wait(time) => wait(time)
     :interrupt(id, form, operation, stall, interruption) => {
       @possible.push(save_batch(id, form))
-      @retired_at.clear()
-      if interrupt_batch(operation, interruption, () => @after_wait(stall)) is some(later) {
-        self = later
-      }
+      @interrupt("apply feed batch", operation, stall, interruption)
     }
+    :set(command) => @finish(command, fetch_catalog(fetch_index()))
+    :interrupt_set(command, operation, stall, interruption) =>
+      @interrupt(command, operation, stall, interruption)
     :reboot(downtime) => {
       main_host().power_loss()
       wait(downtime)
@@ -169,4 +183,11 @@ pub fn random_event(edit rng: random.Rng) -> Event {
     14 => :reboot(pick(edit rng, [1s, 10s, 62s]))
     else => :set_date(pick(edit rng, [-9000h, -30s, 30s, 9000h]))
   }
+}
+
+pub fn random_set(edit rng: random.Rng) -> Event {
+  command = "set feed --grace {pick(edit rng, [0s, 20s, grace])} --keep-changes {rng.below(4)}"
+  if rng.below(2) == 0 { return :set(command) }
+  stall = pick(edit rng, [1s, 25s, 62s])
+  :interrupt_set(command, 1 + rng.below(most_operations), stall, pick(edit rng, Interruption.all))
 }

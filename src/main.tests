@@ -9,7 +9,7 @@ import server/scenarios {
   CommandResult, check_all_or_nothing, check_concurrent, main_host, move_clock, read_file,
   read_file_bytes, remove_file, run_command, wait, write_file,
 }
-import ./history { History, Interruption, interrupt_batch, most_operations, random_event }
+import ./history { History, Interruption, interrupt_run, most_operations, random_event, random_set }
 import ./model { Edit, Id, Model }
 import ./partner { delete, fetch_catalog, fetch_index, files_in, follow_steps, product_line, put }
 
@@ -278,7 +278,7 @@ test "an index that's read at any point of a stalled run gets its whole grace pe
     var catalogs = Map<Text, partner.Catalog>()
     follow_steps(fetch_index(), edit catalogs)
     (operation, interruption) = (each(1..=most_operations), each(Interruption.all))
-    seen = interrupt_batch(operation, interruption, () => {
+    seen = interrupt_run("apply feed batch", operation, interruption, () => {
       wait(2m)
       published = fetch_index()
       _ = fetch_catalog(published)
@@ -324,7 +324,7 @@ test "through a long history, each index keeps its files for its grace period" (
     for _ in 0..150 {
       event = random_event(edit rng)
       past.play(event)
-      if event is :reboot(_) | :interrupt(_, _, _, _, :power_cut) { Process.restart() }
+      if event.reboots() { Process.restart() }
     }
 
     expect_no_leftovers(history.grace)
@@ -435,8 +435,11 @@ test "a run acts wholly on one feed, whenever another takes its place" with scen
     }
 
     // Each command comes with the ids that it leaves in the two feeds, by acting on either.
-    (command, outcomes): (Str, List<Text>) =
-      each(("apply feed batch", ["acdeg z", "aceg degz"]), ("recover feed", ["aceg z"]))
+    (command, outcomes): (Str, List<Text>) = each(
+      ("apply feed batch", ["acdeg z", "aceg degz"]),
+      ("recover feed", ["aceg z"]),
+      ("set feed --grace 5s", ["aceg z"]),
+    )
     operation = each(1..=most_operations)
     (outcome, replaced) = sim.pause_at_file_operation(
       operation,
@@ -1373,5 +1376,138 @@ test "set doesn't turn on steps while the index's state is wrong" with scenarios
 
     expect saved_index() == wrong and send([put_bare("g")]).exit_code == 0
     expect run_set("--keep-changes 5") == in_force("3600", 5)
+  })
+}
+
+test "a shorter period doesn't cut the one that a partner was promised" with scenarios {
+  with_feed(() => {
+    indexes = [retire_an_index(), fetch_index()]
+    expect run_set("--grace 0s") == in_force("0", 0)
+    expect send([put("a", 70)]).exit_code == 0
+    is_replaced = each(false, true)
+    if is_replaced { return expect_minute_is_kept(indexes) }
+
+    wait(58s)
+    expect run_command("recover feed").stdout == "0 shards removed, 2 still in grace\n"
+    wait(3s)
+    expect run_command("recover feed").stdout == "2 shards removed, 0 still in grace\n"
+  })
+}
+
+type Move = apply(history.Id, history.Form) | set(quarter_hours: FewSteps, FewSteps) | wait
+
+test "as settings change, a file stays just as long as some index promised it" (moves: [Move; 30])
+    with scenarios {
+  set_time_limit(120s)
+  with_feed(grace: 30m, keep_changes: 2, () => {
+    _ = send([put("y", 200), put("z", 200)])
+    var needed_until = Map<Text, Duration>(), now = 0s
+    for move in moves {
+      earlier = fetch_index()
+      match move {
+        :apply(id, form) => {
+          line = if form.bytes is some(bytes) { put(id.name, bytes) } else { delete(id.name) }
+          expect send([line]).exit_code == 0
+        }
+        :set(quarter_hours, most) =>
+          expect run_set("--grace {15m * quarter_hours} --keep-changes {most}").exit_code == 0
+        :wait => {
+          wait(14m)  // So no period ends within a minute of a run.
+          now += 14m
+        }
+      }
+
+      for name in earlier.names() {
+        needed_until[name] = max(needed_until.get(name) else 0s, now + earlier.grace_seconds)
+      }
+
+      needed_until.retain((_, until) => until > now)
+      expect run_command("recover feed").exit_code == 0
+      expect Set.of(files_in("feed/public/shards"))
+        == Set.of(fetch_index().names() + needed_until.keys())
+    }
+  })
+}
+
+test "whatever fails, both settings change or neither does" with scenarios {
+  set_time_limit(120s)
+  with_two_steps(_ => {
+    check_all_or_nothing(
+      "set feed --grace 2h --keep-changes 1",
+      reads: ["set feed", "verify feed", "changes feed {first_state}"],
+      ignored_files: ["feed/retired.json"],
+    )
+  })
+}
+
+test "an index that's read at any point of a stalled set gets the period that it promised"
+    with scenarios {
+  set_time_limit(120s)
+  (from, to) = each((1m, 0s), (0s, 1m))
+  with_feed(grace: from, keep_changes: 1, () => {
+    _ = send([put("a", 190), put("b", 190)])
+    _ = send([delete("b")])
+    (operation, interruption) = (each(1..=most_operations), each(Interruption.all))
+    seen = interrupt_run("set feed --grace {to} --keep-changes 0", operation, interruption, () => {
+      wait(2m)
+      fetch_index()
+    })
+
+    if operation == most_operations { expect seen is none }  // So no operation was left out.
+    published = seen else return
+    expect [(from, 1), (to, 0)].has((published.grace_seconds, published.keep_changes))
+    expect send([delete("a")]).exit_code == 0
+    wait(58s)
+    expect run_command("recover feed").exit_code == 0
+    if published.grace_seconds == 1m {
+      expect published.names().all(name => read_file("feed/public/shards/{name}") is not none)
+    }
+
+    expect_no_leftovers(1m)
+  })
+}
+
+test "what a crashed batch retired keeps its period, though set is the next run" with scenarios {
+  set_time_limit(120s)
+  with_feed(() => {
+    prepare_batch()
+    earlier = fetch_index()
+    _ = interrupt_run("apply feed batch", each(1..=most_operations), :killed, () => {})
+    expect run_set("--grace 0s") == in_force("0", 0)
+    wait(58s)
+    expect run_command("recover feed").exit_code == 0
+    expect fetch_catalog(earlier).size == 4
+  })
+}
+
+test "set and another command at once act as if one ran after the other" with scenarios {
+  set_time_limit(120s)
+  with_two_steps(_ => {
+    write_file("batch", delete("a"))
+    since = "changes feed {second_state}"
+    ours: Str = "set feed --grace 2h --keep-changes 1"
+    other: Str = each(
+      "apply feed batch",
+      "set feed --keep-changes 5",
+      "init feed --max-shard-size 40 --keep-changes 2",
+    )
+    (first, second) = each((ours, other), (other, ours))
+    check_concurrent(first, second, reads: ["set feed", "cat feed", since])
+  })
+}
+
+test "through a long history of settings, each index keeps its files for its own period" (seed: u64)
+    with scenarios, Process = Uptime {} {
+  set_time_limit(120s)
+  with_feed(grace: history.grace, () => {
+    _ = send([put("y", 200), put("z", 200)])
+    var past = History.new(), rng = random.new(seed)
+    for _ in 0..150 {
+      event = if rng.below(4) == 0 { random_set(edit rng) } else { random_event(edit rng) }
+      past.play(event)
+      if event.reboots() { Process.restart() }
+    }
+
+    expect_no_leftovers(history.grace)
   })
 }

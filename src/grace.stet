@@ -187,6 +187,24 @@ pub spec fn Ledger.left_at(self, name: Text, current: Index, now: Clocks) -> Dur
   max(aged, max(begun, period_of(@promised, name)))
 }
 
+// Whichever index of a switch a partner read, and whichever is there afterward, they get the period
+// that they were promised. Either the ledger holds the shard that long, or an index with as long a
+// period still lists it.
+pub proof fn no_promise_is_cut(
+  ledger: Ledger,
+  from: Index,
+  to: Index,
+  seen: Index,
+  current: Index,
+  name: Text,
+  now: Clocks,
+) {
+  require ledger.covers(from, to) and seen.lists(name)
+  require (seen == from or seen == to) and (current == from or current == to)
+  claim ledger.left_at(name, current, now) >= seen.grace
+    or (current.lists(name) and current.grace >= seen.grace)
+}
+
 // How long partners may need each shard of a feed, if it's replaced while it has this index.
 pub fn Ledger.owed(self, current: Index, now: Clocks) -> Map<Text, time.Seconds> {
   claim every name: Text {

@@ -155,8 +155,25 @@ pub fn Index.followed_by(self, take shards: List<Entry>, step: List<ChangeFile>?
   Index { ..self, generation: @generation + 1, saved_state: state_of(shards), steps, shards }
 }
 
+// It differs from the other at most in the two settings, and by some of the oldest steps.
+pub spec fn Index.has_catalog_of(self, other: Index) -> Bool {
+  @shards == other.shards
+    and @generation == other.generation
+    and @max_shard_bytes == other.max_shard_bytes
+    and (other.saved_state is none or @saved_state == other.saved_state)
+    and are_latest_of(@steps, other.steps)
+}
+
 // An index that an earlier version wrote gains its state here, so that partners can remember it.
 pub fn Index.with_settings(self, grace: GracePeriod, keep_changes: StepLimit) -> Index {
+  claim result.grace == grace and result.keep_changes == keep_changes
+  claim result.has_catalog_of(self)
+  claim if grace == @grace and keep_changes == @keep_changes {
+    result == self
+  } else {
+    result.steps.size == min(@steps.size, keep_changes)
+  }
+
   if grace == @grace and keep_changes == @keep_changes { return self }
   saved_state: State = @saved_state else @state()
   Index { ..self, grace, keep_changes, saved_state, steps: @steps.last_items(keep_changes) }

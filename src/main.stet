@@ -30,13 +30,17 @@ claim before disk.publish(_, state, _) {
   last disk.recover returned recovered and identical(state, recovered)
 }
 
-// What's published is that index, rewritten by the batch that was read.
+// What's published is that index, rewritten by the batch that was read. `set` reads none.
 claim before disk.publish(_, state, next) {
-  last read_batch returned changes
-    and last rewriting.rewrite(_, current, _, _, made_by, _, _) returned rewritten
-    and current == state.index
-    and made_by == changes
-    and rewritten == next
+  if read_batch never called {
+    next.has_catalog_of(state.index)
+  } else {
+    last read_batch returned changes
+      and last rewriting.rewrite(_, current, _, _, made_by, _, _) returned rewritten
+      and current == state.index
+      and made_by == changes
+      and rewritten == next
+  }
 }
 
 // Each of its shards was in the old index, or has been saved and not been swept away since.
@@ -228,8 +232,29 @@ fn apply(feed: Path, file: Path?, mode: Mode) -> u8 {
   if outcome.refusals.is_empty() { 0 } else { exit_refused }
 }
 
+spec fn Adjustment.is_met(self, was: Index, now: Index) -> Bool {
+  now.has_catalog_of(was)
+    and now.grace == (@grace else was.grace)
+    and now.keep_changes == (@keep_changes else was.keep_changes)
+}
+
 // Returns the index now in force, and what went wrong in cleaning up after its switch.
 fn adjust(path: Path, wanted: Adjustment) -> (Index, LogLine?) {
+  // Both settings go out in one switch, and one that's left out stays as it was.
+  claim disk.publish.calls.size <= 1
+  claim before disk.publish(_, state, next) { wanted.is_met(state.index, next) }
+  claim if succeeds {
+    any disk.recover returned state {
+      wanted.is_met(state.index, result.0)
+        and (result.0 == state.index or disk.publish(next: result.0) returned _)
+    }
+  }
+
+  // If nothing differs, the index is left alone.
+  claim before disk.publish(_, state, next) {
+    next.grace != state.index.grace or next.keep_changes != state.index.keep_changes
+  }
+
   feed = disk.lock(path, remakes_shard_folder: true)
   disk.check_files(feed.served, disk.read_index(feed.served))
 

@@ -300,6 +300,8 @@ pub fn rewrite(
     result.max_shard_bytes == current.max_shard_bytes and result.grace == current.grace
   }
 
+  claim if succeeds { result.keep_changes == current.keep_changes }
+
   // It names no shard that isn't there.
   claim if succeeds {
     every shard in result.shards {

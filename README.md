@@ -66,8 +66,8 @@ be cached forever. Serve the index with `Cache-Control: no-store`, since the tim
 a cache comes out of the grace period.
 
 ## Fetching only what changed
-With `init --keep-changes N`, each generation has a *step*: a line for each product that differs
-from the generation before, in order of id. The lines are in *change files*, which are limited,
+With `--keep-changes N`, each generation has a *step*: a line for each product that differs from
+the generation before, in order of id. The lines are in *change files*, which are limited,
 named, served, checked, retired and inherited as shards are. Only `recover` counts them as shards.
 The index lists the latest steps, oldest first: at most N, which total fewer bytes than the shards
 do.
@@ -113,6 +113,28 @@ It checks every file that it needs before it prints any, and exits with 3 if one
 damaged. Whenever it exits with 0, it ends by writing the state that its lines lead to on standard
 error. Pass that the next time. It takes no lock, and needs none while batches run.
 
+## Changing a feed's settings
+`set FEED [--grace PERIOD] [--keep-changes N]` publishes the index with new settings, and prints
+those now in force. One that's left out stays as it was, and so do the shards, the state and the
+generation. The size limit is fixed.
+
+```console
+$ shardfeed set feed --keep-changes 5
+grace_seconds 3600, keep_changes 5
+$ shardfeed set feed --grace 10m
+grace_seconds 600, keep_changes 5
+```
+
+- A lower N drops the oldest steps at once. A higher N brings none back.
+- **A shorter period frees no space at once.** Partners may still be reading an earlier index, so
+  its files stay for as long as it promised. Above, the shards stay for an hour after the second
+  `set`, even if a batch retires them sooner. So a very long period can't be taken back.
+- A longer period doesn't extend that of the files that only earlier indexes listed.
+
+Those promises are kept in `retired.json`, so don't delete it. `set` takes the lock, makes `apply`'s
+first check and recovers as `apply` does. If nothing differs, it leaves the index alone. If it's
+killed or exits with 3, both settings have changed or neither has, and it's safe to repeat.
+
 ## Repairing a feed
 If a shard is missing or damaged and you have no copy, send its products again with `--repair`. That
 reads every shard, takes each lost one as holding no products, and publishes the batch on top of
@@ -140,7 +162,7 @@ empty batch will do, and leaves the generation as it is. If a shard was lost and
 come out, no steps are listed, since nobody knows what disappeared.
 
 ## Replacing a feed
-To change any of the settings that `init` fixed, or to restore a backup, prepare the other feed in a
+To change the size limit that `init` fixed, or to restore a backup, prepare the other feed in a
 folder of its own. Partners may still be reading the old shards, so `inherit` copies each intact one
 that the new feed lacks or has damaged. It also records what the old feed has promised them, so each
 shard stays for that long at least, whatever the new feed's grace period is. The `find` brings along
@@ -173,6 +195,9 @@ With `--keep-changes`, changing 1,000 scattered products there gave a step of 26
 in place of 2.6 s. Changing nearly all took 10 s in place of 8 s, and no more memory. A step is
 written as the run goes, so it needs room on the disk even if it turns out too large to list.
 
+With three million products in 20,000 shards, `set` took 0.3 s. After a change of grace period,
+`retired.json` lists every file until the longer period is over, which added 0.02 s to a small batch.
+
 ## What's proved, and what isn't
 Proved, for every input:
 - **Each product exactly once.** A new index gives every product that the batch didn't touch, every
@@ -190,7 +215,7 @@ Proved, for every input:
   shard if the run has saved it again, or found it mended.
 - In every index, the shards' sizes are within the limit and their ranges of ids don't overlap. A
   new shard's entry gives its true size and range. Splitting only happens over the limit. A batch
-  never changes the limit or the grace period.
+  never changes a setting.
 - A product that's put whole is refused exactly when it wouldn't fit in a shard by itself.
 - The function that writes shards saves each under the SHA-256 of its contents. The products that
   are read from a shard are all the lines of its file.
@@ -201,6 +226,11 @@ Proved, for every input:
   the date or rebooting can't make the count run fast.
 - Recovery never removes a shard or a change file that's in the index, or that's recorded as having
   grace left. If it succeeds, it has removed every other one that it found.
+- `set` publishes at most one index, with the settings that it was given and any other as it was. It
+  has the same shards, state and generation, and the latest N of the steps, or all if there are
+  fewer. If nothing differs, it publishes none.
+- Before the grace period changes, each file of either index is recorded with at least the period
+  that its index promises, and no later switch shortens that.
 - `inherit` removes nothing, and only saves a shard under the SHA-256 of its contents. If it can
   read the old index, it records at least that grace period for each of its files, and no later
   switch shortens that.
@@ -237,13 +267,15 @@ Only tested:
 - That a step has as few files as it can, that shards are the same whatever N is, what `changes`
   prints, and which steps a repair drops. That steps stay right through crashes and a restore.
 - That small neighbors are joined, and other shards are left alone.
-- That a batch is all or nothing, that grace periods hold and that recovery leaves nothing behind,
-  through kills, power cuts, stalls, disk errors and overlapping runs. These are simulated at each
-  file operation, and the built program is also killed at random while a partner reads.
+- That a batch or a `set` is all or nothing, that grace periods hold and that recovery leaves
+  nothing behind, through kills, power cuts, stalls, disk errors and overlapping runs. These are
+  simulated at each file operation, and real batches are also killed at random as a partner reads.
+- What `set` prints, and that a change of settings keeps no file longer than an index promised.
 - That an intact shard passes `verify`'s check, what a repair prints, that `verify` passes after
   one, and that it can be killed and repeated. Generated damage is compared with the plain model.
 - That a run stays in one feed when another takes its place. This is tried at each file operation.
 - That the steps under "Replacing a feed" bring every intact shard along, and keep the promises of
   earlier indexes. A script runs them as written there, on damaged feeds and several in a row.
 - That grace holds over a long history. Each simulated one has 150 random events: batches, waits,
-  crashes, reboots and changes of date. After each, a partner fetches every index that's in grace.
+  crashes, reboots, and changes of date or settings. After each, a partner fetches every index
+  that's in grace.

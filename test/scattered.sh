@@ -7,6 +7,11 @@ expect_equal() { [ "$1" = "$2" ] || { echo "expected '$2', but got '$1'"; exit 1
 state() { sed 's/.*"state":"\([0-9a-f]*\)".*/\1/' feed/public/index.json; }
 publish() { sed 's/.*/{"op":"put","product":&}/' | "$PROGRAM" apply feed -; }
 
+expect_no_leftovers() {
+  expect_equal "$(ls -A feed/public/shards | sort)" \
+    "$(grep -o '[0-9a-f]*\.jsonl' feed/public/index.json | sort -u)"
+}
+
 # Prints products with this stock, given the first id and the distance between ids.
 products() { seq -f '{"id":"%07.0f","variants":[{"sku":"S","stock":'"$1"'}]}' "$2" "$3" 1999999; }
 
@@ -33,5 +38,10 @@ code=0
 expect_equal "$code" 4
 
 "$PROGRAM" verify feed
-expect_equal "$(ls -A feed/public/shards | sort)" \
-  "$(grep -o '[0-9a-f]*\.jsonl' feed/public/index.json | sort -u)"
+expect_no_leftovers
+
+# Turning the steps off gives their space back, since the index that listed them promised no grace.
+settings=$("$PROGRAM" set feed --grace 1h --keep-changes 0)
+expect_equal "$settings" "grace_seconds 3600, keep_changes 0"
+grep -q '"changes":\[\]' feed/public/index.json
+expect_no_leftovers

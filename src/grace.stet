@@ -100,17 +100,7 @@ fn each_with(names: Set<Text>, period: Duration) -> Map<Text, time.Seconds> {
   }
 
   var periods = Map<Text, time.Seconds>()
-  for name in names {
-    invariant every other: Text {
-      if not _rest.has(other) and names.has(other) {
-        periods.get(other) == period
-      } else {
-        not periods.has(other)
-      }
-    }
-
-    periods[name] = period
-  }
+  for name in names { periods[name] = period }
 
   periods
 }

@@ -196,7 +196,7 @@ in place of 2.6 s. Changing nearly all took 10 s in place of 8 s, and no more me
 written as the run goes, so it needs room on the disk even if it turns out too large to list.
 
 With three million products in 20,000 shards, `set` took 0.3 s. After a change of grace period,
-`retired.json` lists every file until the longer period is over, which added 0.02 s to a small batch.
+`retired.json` lists every file until the longer period ends, which added 0.02 s to a small batch.
 
 ## What's proved, and what isn't
 Proved, for every input:

@@ -250,6 +250,11 @@ fn adjust(path: Path, wanted: Adjustment) -> (Index, LogLine?) {
     }
   }
 
+  // It drops no more steps than it has to.
+  claim before disk.publish(_, state, next) {
+    next.steps.size == min(state.index.steps.size, next.keep_changes)
+  }
+
   // If nothing differs, the index is left alone.
   claim before disk.publish(_, state, next) {
     next.grace != state.index.grace or next.keep_changes != state.index.keep_changes

@@ -199,60 +199,67 @@ With three million products in 20,000 shards, `set` took 0.3 s. After a change o
 `retired.json` lists every file until the longer period ends, which added 0.02 s to a small batch.
 
 ## What's proved, and what isn't
-Proved, for every input:
+What's proved holds for every input, within the limits under "Where the proofs stop".
+
+Proved of products and shards:
 - **Each product exactly once.** A new index gives every product that the batch didn't touch, every
   accepted change and nothing else, with no id twice, however its shards were split and joined. A
   product only disappears if the batch deletes it, or a repair finds its shard lost. One whose
   change is refused stays as it was, and the exit code isn't 0.
+- A product that's put whole is refused exactly when it wouldn't fit in a shard by itself.
+- In every index, the shards' sizes are within the limit and their ranges of ids don't overlap. A
+  new shard's entry gives its true size and range. Only a shard that's over the limit is split.
+- A shard is saved under the hash of its contents, and reading one gives all of its lines.
+- An index is only published if each of its shards was in the index before, or the run has saved it
+  or found it there with the same contents.
+
+Proved of steps:
 - **Steps lead to the catalog.** A new step has one line for each product that differs, in order of
   id, and no others. The listed steps have no gap, so a partner who has the catalog of any one's
   `from`, and applies it and all later ones, has just the products in the shards.
 - A new change file is within the size limit. A new generation lists at most N steps, which total
   fewer bytes than its shards, or else none. It lists none if a shard was lost.
-- Only a repair takes a change file as lost, and only if it's missing or fails `verify`'s check.
-- Only a repair takes any shard as lost, and only if its file is missing, is too long or fails the
-  check that `verify` makes. Each other shard has passed that check. The new index only names a lost
-  shard if the run has saved it again, or found it mended.
-- In every index, the shards' sizes are within the limit and their ranges of ids don't overlap. A
-  new shard's entry gives its true size and range. Splitting only happens over the limit. A batch
-  never changes a setting.
-- A product that's put whole is refused exactly when it wouldn't fit in a shard by itself.
-- The function that writes shards saves each under the SHA-256 of its contents. The products that
-  are read from a shard are all the lines of its file.
-- Before a switch, each shard of the new index was in the old one, or this run has saved it or found
-  it there with the same contents.
-- The files that a switch adds or retires are recorded before it. Recovery syncs the index's
-  folder, reads the clocks, and counts each grace period down in full from the saved record. Setting
-  the date or rebooting can't make the count run fast.
+
+Proved of grace periods:
+- Before the index is switched, the files that it gains or loses are recorded in `retired.json`. If
+  the period changes, each file of either index is recorded with at least what its index promises.
+- If `inherit` can read the old index, it records at least that index's period for each of its
+  files.
+- No switch shortens a recorded period, and recovery counts each one down in full. Setting the date
+  or rebooting can't make the count run fast.
 - Recovery never removes a shard or a change file that's in the index, or that's recorded as having
   grace left. If it succeeds, it has removed every other one that it found.
-- `set` publishes at most one index, with the settings that it was given and any other as it was. It
-  has the same shards, state and generation, and the latest N of the steps, or all if there are
-  fewer. If nothing differs, it publishes none.
-- Before the grace period changes, each file of either index is recorded with at least the period
-  that its index promises, and no later switch shortens that.
-- `inherit` removes nothing, and only saves a shard under the SHA-256 of its contents. If it can
-  read the old index, it records at least that grace period for each of its files, and no later
-  switch shortens that.
+
+Proved of the commands:
 - `init` never replaces an index, or writes an empty one where it finds shards. It only succeeds
   once it has saved an index, or found one with the same settings.
+- `set` publishes at most one index, with the settings that it was given and any other as it was. It
+  has the same shards, state and generation, and the latest N of the steps, or all if there are
+  fewer. If nothing differs, it publishes none. A batch never changes a setting.
+- Only a repair takes a shard or a change file as lost, and only if it's missing or fails `verify`'s
+  check. Each of the others has passed that check. The new index only names a lost shard if the run
+  has saved it again, or found it mended.
+- `inherit` removes nothing, and only saves a shard under the hash of its contents.
 - `verify` only passes a feed once it has read every file of the index, and found it as described.
-- Writing a shard, switching the index and recovering all need the feed's exclusive lock, which the
-  compiler checks. A run takes it only once.
+- Writing a shard, switching the index and recovering all need the feed's exclusive lock. A run
+  takes it only once, so no other writer comes between its reading and its publishing.
 
 Where the proofs stop:
-- The first one begins once the batch has been read into one change for each product. It supposes
-  that the old index's shards, other than lost ones, are as it describes them, and proves that of
-  the whole new index. It also supposes that a name always stands for the same products. That takes
-  a hash with no collisions, and a product's JSON that is one line and has its id, which is only
-  tested.
-- The one about steps supposes the same, and that the old index's steps were right, that a state
-  stands for one catalog, and that no product's line is a deletion's. It would hold if no step were
-  ever listed. That the right ones are, and how a deletion and a state are spelled, is only tested.
-- When a product's variants change, it's proved to get the line that `with_variants` returns, if
-  that fits. Whether that's the right line is only tested.
 - They're about the file calls that one run makes, and not about what a crash leaves on the disk.
-- That a name is a SHA-256, and which files count as shards, is only tested. So is that the command
+- They take the index and `retired.json` as they find them. If `retired.json` is lost, so is any
+  promise that's longer than the current period. If an entry is taken out of the index, recovery may
+  remove its file at once, and `verify` may still pass.
+- "Each product exactly once" begins once the batch has been read into one change for each product.
+  It supposes that the old index's shards, other than lost ones, are as it describes them, and
+  proves that of the whole new index. It also supposes that no two files have the same hash, and
+  that a product's JSON is one line and has its id, which is only tested.
+- "Steps lead to the catalog" supposes the same, and that the old index's steps were right, that a
+  state stands for one catalog, and that no product's line looks like a deletion. It would hold if
+  no step were ever listed. That the right ones are listed is only tested. So is how a deletion is
+  spelled, and that the `state` which a partner reads in an index is the right one for its shards.
+- A change to single variants is proved to leave the product in the catalog, once and within the
+  limit. That its variants come out right is only tested.
+- That the hash is SHA-256, and which files count as shards, is only tested. So is that the command
   line runs the right command with the right settings, and exits with 2 or 3 when that fails.
 
 Checked at run time: each index that's read is checked for sizes and overlaps, and each shard that's
@@ -264,8 +271,9 @@ Only tested:
 - Reading and writing JSON, several changes to one product in a batch, changes to single variants,
   and that ids are ordered byte by byte. Generated batches are compared with a plain model, and so
   is every run of up to four changes to one product, from seven samples.
-- That a step has as few files as it can, that shards are the same whatever N is, what `changes`
-  prints, and which steps a repair drops. That steps stay right through crashes and a restore.
+- That a step has as few files as it can, that shards are the same whatever N is, and which steps a
+  repair drops. That steps stay right through crashes and a restore.
+- What `cat` and `changes` print, including the state that `changes` says it reached.
 - That small neighbors are joined, and other shards are left alone.
 - That a batch or a `set` is all or nothing, that grace periods hold and that recovery leaves
   nothing behind, through kills, power cuts, stalls, disk errors and overlapping runs. These are

@@ -59,3 +59,77 @@ README.md or NOTES.md names or implies each of these gaps. Each was tried, and c
 
 Three gaps that the owner has already settled are as described: a batch that's cut between lines,
 damage of the same size, and `inherit`'s period when the old index is lost.
+
+## 2027-01-08, second review, at 82162b9
+Three more bugs were found, all in README.md's steps for replacing a feed. None was found in a
+command that runs on one feed. The two bugs above are still there.
+
+### Tried, on the built program
+- Power cuts: 200 histories of `apply`, `set` and `recover`, with kills and failed syncs, were traced
+  and replayed on a model of a disk that loses unsynced writes. After each of 25,839 cuts, `recover`
+  and `verify` passed, no finished run was undone, and every index that had been seen kept its
+  period. No real power was cut, and reboots were only imitated, by editing retired.json.
+- Replacing a feed while other commands run on either folder, from another disk, through a link,
+  twice, and from an old feed that gives read errors. The order in which waiting batches run.
+- Odd paths, named pipes, input that's partly read, nonblocking streams, a reset socket, signals, a
+  slow reader of 300,000 refusals, low limits on files, and system calls that an old kernel lacks.
+- 300,000 retired files, a product with 400,000 members, and a million ids in awkward orders. No
+  command took over 4 s, except `inherit`, which took 48 s to copy 150,000 files.
+
+### Bugs
+**3. An `init` during a replacement leaves an empty catalog live.** A job may well run `init` before
+each batch, since NOTES.md says that it does nothing if the settings are the same.
+
+```sh
+shardfeed init feed
+echo '{"op":"put","product":{"id":"a","variants":[]}}' | shardfeed apply feed -
+cp -a feed new
+# Then run the steps under "Replacing a feed", and start `shardfeed init feed` as they run.
+```
+
+`feed` should end up with `a`, whether `init` waits, fails or does nothing: both feeds have it, and
+no batch deleted it (rules 4 and 11). With `init` started at random within 30 ms of the steps, 9 of
+300 tries went wrong. To see it every time, run it between the two moves. `init` exited with 0, and
+the steps with 1 and "Directory not empty". The live feed was then "generation 0: 0 products in 0
+shards, all intact", and the old index's shard couldn't be fetched. The next batch exited with 0,
+and published just its own product. The catalog was only in `old` and `new`.
+
+**4. Restoring a backup from another disk serves an index whose shards aren't there.** README.md only
+asks for "a folder of its own". Put a feed of three million products (785 MB) on another file
+system, and run the steps with its path in place of `new`. Every index that a partner can read
+should be whole, and the old one's shards should stay (rules 1 and 4). In three of three tries, the
+new index was live for about a second while shards that it named were missing. So was the old
+index's shard, which had been promised an hour. The steps exited with 0, and the feed was whole
+afterward. That copy was from memory, so a slow disk would take longer.
+
+**5. A batch on the new feed during a replacement cuts the old feed's grace.** This one is minor.
+Give `feed` one product and `--grace 5s`, and `new` three million products. Keep `new` up to date,
+with a small `apply new` every 0.1 s, and run the steps. Then repeat `recover feed`. The old shard
+should stay for 5 s after the move (rule 4, and "for that long at least" in README.md). It went
+after 4.1 s, against 5.2 s with no such batches. With `recover new` in place of the batches and
+`--grace 1s`, it was gone 0.1 s after the move. The steps exited with 0 each time.
+
+Bug 2 has a second case, which matters more. With one of three shards removed,
+`shardfeed apply feed /dev/null --repair 2>/dev/full` should exit with 101, as its report was lost.
+It drops that shard's product and exits with 0, and a repeat doesn't name the lost range.
+
+### For the owner to decide
+8. **Batches that wait for the lock run in any order.** While a backup held the lock, a `put` of
+   `mug` was started, and a second later its `delete`. Both exited with 0, and in 7 of 10 tries
+   `mug` was back on sale. README.md only says that writers "take turns". Should they keep their
+   order, or should it tell callers to finish one batch before they start the next?
+9. **One run with `umask 077` publishes shards that a web server of another user can't read.** The
+   index keeps its mode of 644, the new shard gets 600, and `apply` and `verify` exit with 0.
+10. **`init` starts an empty feed where one has lost its `public` folder,** though retired.json is
+    still there. It exits with 0, and the next small batch is published as the whole catalog.
+11. **Grace hardly runs on a machine that starts daily and exports once, soon after it starts.** With
+    runs a day apart, each 5 s later in its boot than the last, all 30 retired shards were still
+    held after 30 days, under a period of 1h. It makes no difference how long the machine stays on.
+12. **The steps for a link only work once.** They leave `feed` leading to `new`, so the next time
+    `new` is the live feed. Run again, they wait for their own lock, and hold up every writer.
+13. **Putting an older index.json back loses the newer shards.** `recover` removed the shard that
+    had just been live at once, though it had been promised an hour. This is gap 1 by another way.
+14. **`verify` can fail a sound feed, and it and `inherit` can be stopped by junk.** With `--grace 0s`
+    and a batch meanwhile, `verify` called a shard missing. With a shard grown to 200 GB, and 8 GB of
+    memory allowed, both exited with 102 and named no file, though a repair got past it. One old
+    shard that gives a read error also stops `inherit`, and so the restore.

@@ -1049,6 +1049,73 @@ test "an index that gives the wrong state is damaged" with scenarios {
   })
 }
 
+// Gives each of a, b and c a shard in this folder's feed.
+fn publish_abc(feed: Str) {
+  expect run_command("init {feed} --max-shard-size 40") == CommandResult {}
+  lines = ["a", "b", "c"].map(id => put_bare(id))
+  expect run_command("apply {feed} -", input: lines.join("\n")).exit_code == 0
+}
+
+fn take_out_second_shard() {
+  var listing = fetch_index()
+  _ = listing.shards.remove(1)
+  write_file("feed/public/index.json", json.encode(listing))
+}
+
+const wrong_state = CommandResult {
+  exit_code: 3,
+  stderr: "shardfeed: \"feed/public/index.json\" is damaged: the state is wrong for its shards\n",
+}
+
+test "an index that keeps no changes is damaged if it has lost an entry" with scenarios {
+  with_tool(() => {
+    publish_abc("feed")
+    names = fetch_index().names()
+    take_out_second_shard()
+    damaged = saved_index()
+    command: Str = each(
+      "verify feed",
+      "apply feed -",
+      "apply feed - --repair",
+      "cat feed",
+      "changes feed 8680331b66abd5b0beb2fa388d58d887c6aa7c161403ee32a66f80f547ca09d0",
+    )
+
+    expect run_command(command, input: put_bare("z")) == wrong_state
+    expect files_in("feed/public/shards") == names and saved_index() == damaged
+  })
+}
+
+test "recovery doesn't remove a shard whose name is misspelled in the index" with scenarios {
+  with_tool(() => {
+    publish_abc("feed")
+    names = fetch_index().names()
+    damaged = saved_index().replace("17d44e56", "27d44e56")
+    write_file("feed/public/index.json", damaged)
+    expect run_command("recover feed") == wrong_state
+    expect files_in("feed/public/shards") == names and saved_index() == damaged
+  })
+}
+
+test "inherit takes an old index whose state is wrong as lost" with scenarios {
+  with_tool(() => {
+    for feed in ["feed", "new"] { publish_abc(feed) }
+    take_out_second_shard()
+    expect run_command("inherit new feed") == CommandResult {
+      stderr: "shardfeed: the old index is lost, so its grace period is taken to be 3600s\n",
+    }
+  })
+}
+
+test "an earlier version's index has no state to be wrong" with scenarios {
+  with_tool(() => {
+    publish_abc("feed")
+    _ = backdate_index()
+    expect run_command("verify feed")
+      == CommandResult { stdout: "generation 1: 3 products in 3 shards, all intact\n" }
+  })
+}
+
 fn loss_of_change_file(path: Str) -> Text {
   name = path.trim_prefix("feed/public/shards/")
   "shardfeed: lost {name}: its steps and older ones are dropped\n"

@@ -163,6 +163,7 @@ pub fn create(path: Path, empty: Index) {
 }
 
 pub fn read_index(feed: Feed) -> Index {
+  claim if succeeds { result.has_right_state() }
   claim if succeeds {
     last io.Folder.read(feed.public, index_file) returned contents
       and result == json.decode_saved<Index>(contents)
@@ -452,7 +453,9 @@ pub type Recovered {
 pub fn recover(feed: LockedFeed) -> Recovered {
   // It never removes a shard that the index names, or one that has any grace left.
   claim before remove_shard(_, name) {
-    last read_index(feed.served) returned current and not current.lists(name)
+    last read_index(feed.served) returned current
+      and current.has_right_state()
+      and not current.lists(name)
   }
 
   claim before remove_shard(_, name) {

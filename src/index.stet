@@ -79,6 +79,9 @@ pub fn Index.empty(
 
 pub fn Index.state(self) -> State { state_of(@shards) }
 
+// Its shards are those that it was published with, or else it's too old to say.
+pub spec fn Index.has_right_state(self) -> Bool { @saved_state is none or @saved_state == @state() }
+
 // What's wrong with an index that has been read, besides what its type's claims rule out.
 pub fn Index.flaw(self) -> LogLine? {
   // A feed that keeps no changes shouldn't pay for hashing its names at every read.

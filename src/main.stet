@@ -30,6 +30,9 @@ claim before disk.publish(_, state, _) {
   last disk.recover returned recovered and identical(state, recovered)
 }
 
+// It never builds on an index whose state shows that it's damaged.
+claim before disk.publish(_, state, _) { state.index.has_right_state() }
+
 // What's published is that index, rewritten by the batch that was read. `set` reads none.
 claim before disk.publish(_, state, next) {
   if read_batch never called {

@@ -1097,6 +1097,42 @@ test "recovery doesn't remove a shard whose name is misspelled in the index" wit
   })
 }
 
+type Tampering = dropped(at: Place) | misspelled(at: Place) | emptied | restated
+type Place = Int where 0 <= it < 3
+
+test "whatever the settings, no command acts on an index whose state is wrong" (
+  keep_changes: FewSteps,
+  tampering: Tampering,
+) with scenarios {
+  with_feed(grace: 0s, keep_changes: keep_changes, () => {
+    _ = send(["a", "b", "c"].map(id => put(id, 190)))
+    var listing = fetch_index()
+    names = listing.names()
+    match tampering {
+      :dropped(at) => { _ = listing.shards.remove(at) }
+      :misspelled(at) => listing.shards[at].name = "{first_state}.jsonl"
+      :emptied => listing.shards.clear()
+      :restated => listing.state = first_state
+    }
+
+    write_file("feed/public/index.json", json.encode(listing))
+    for command in [
+      "init feed --max-shard-size 200 --grace 0s --keep-changes {keep_changes}",
+      "set feed --grace 1h",
+      "set feed --keep-changes 0",
+      "apply feed -",
+      "apply feed - --repair",
+      "recover feed",
+      "cat feed",
+      "changes feed {listing.state}",
+      "verify feed",
+    ] {
+      expect run_command(command, input: put("z", 50)) == wrong_state
+      expect files_in("feed/public/shards") == names and fetch_index() == listing
+    }
+  })
+}
+
 test "inherit takes an old index whose state is wrong as lost" with scenarios {
   with_tool(() => {
     for feed in ["feed", "new"] { publish_abc(feed) }

@@ -22,6 +22,7 @@ None.
 14. Shards come out the same whatever `--keep-changes` is.
 15. `set` leaves the index's shards, state and generation as they were.
 16. Both settings change together or not at all, whatever crashes and whatever else is running.
+17. No command publishes from, or removes a file because of, an index whose `state` is wrong.
 
 ## Other rules
 - A refusal doesn't stop its batch. The product stays as it was last published.
@@ -52,8 +53,6 @@ None.
 - A batch that changes nothing leaves the index and its generation alone, unless it's a repair that
   drops steps. So an index from before `--keep-changes` only gains its new members at its next
   generation, or when `set` changes a setting. `changes` works out its state meanwhile.
-- An index that keeps changes is damaged if its `state` isn't that of its shards. So `set` won't
-  turn `--keep-changes` on while it's wrong, and exits with 3. The next generation puts it right.
 - A change file that's listed twice counts twice toward the steps' total size.
 - Each change file is filled before the next is begun. If a deletion's line can't fit in one, which
   takes a shard that was made by hand, the index lists no steps.

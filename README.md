@@ -161,6 +161,19 @@ A repair also names each lost change file, and drops every step that lists it an
 empty batch will do, and leaves the generation as it is. If a shard was lost and different shards
 come out, no steps are listed, since nobody knows what disappeared.
 
+## If the index is damaged
+An index is damaged if it can't be parsed, or if its `state` isn't that of its shards, as when an
+entry was taken out or a name changed. Commands then exit with 3, and publish and remove nothing,
+even with `--repair`. To get the feed going again, do one of these:
+
+- If you know what was changed in the index, change it back, and run `verify`.
+- Otherwise copy a backup to `new`, or `init new` and load the whole catalog there. Then replace the
+  feed, as below. Give `new` at least the old grace period, since the old index isn't trusted for it.
+
+Don't delete or recompute `state` to get past the check. The next run would take the index at its
+word, and remove the shards that it leaves out. An index from before there was a `state` isn't
+checked, until it gains one.
+
 ## Replacing a feed
 To change the size limit that `init` fixed, or to restore a backup, prepare the other feed in a
 folder of its own. Partners may still be reading the old shards, so `inherit` copies each intact one
@@ -241,14 +254,16 @@ Proved of the commands:
   has saved it again, or found it mended.
 - `inherit` removes nothing, and only saves a shard under the hash of its contents.
 - `verify` only passes a feed once it has read every file of the index, and found it as described.
+- No command publishes from an index whose `state` is wrong, or removes a shard because of one.
 - Writing a shard, switching the index and recovering all need the feed's exclusive lock. A run
   takes it only once, so no other writer comes between its reading and its publishing.
 
 Where the proofs stop:
 - They're about the file calls that one run makes, and not about what a crash leaves on the disk.
-- They take the index and `retired.json` as they find them. If `retired.json` is lost, so is any
-  promise that's longer than the current period. If an entry is taken out of the index, recovery may
-  remove its file at once, and `verify` may still pass.
+- They take `retired.json` as they find it, and the index too, apart from its `state`. If
+  `retired.json` is lost, so is any promise that's longer than the current period. If a step's entry
+  is taken out of the index, or a shard's out of one that has no `state`, recovery may remove its
+  file at once, and `verify` may still pass.
 - "Each product exactly once" begins once the batch has been read into one change for each product.
   It supposes that the old index's shards, other than lost ones, are as it describes them, and
   proves that of the whole new index. It also supposes that no two files have the same hash, and
@@ -262,10 +277,10 @@ Where the proofs stop:
 - That the hash is SHA-256, and which files count as shards, is only tested. So is that the command
   line runs the right command with the right settings, and exits with 2 or 3 when that fails.
 
-Checked at run time: each index that's read is checked for sizes and overlaps, and each shard that's
-read for its hash, its order and its entry. A change file is checked for its hash and size, and an
-index that keeps changes for its state. Just before a switch, each file of the new index is checked
-to be there with its stated size, and it's proved that none is published unchecked.
+Checked at run time: each index that's read is checked for sizes, overlaps and its state, and each
+shard that's read for its hash, its order and its entry. A change file is checked for its hash and
+size. Just before a switch, each file of the new index is checked to be there with its stated size,
+and it's proved that none is published unchecked.
 
 Only tested:
 - Reading and writing JSON, several changes to one product in a batch, changes to single variants,

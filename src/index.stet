@@ -84,8 +84,7 @@ pub spec fn Index.has_right_state(self) -> Bool { @saved_state is none or @saved
 
 // What's wrong with an index that has been read, besides what its type's claims rule out.
 pub fn Index.flaw(self) -> LogLine? {
-  // A feed that keeps no changes shouldn't pay for hashing its names at every read.
-  if @keep_changes > 0 and @saved_state is some(saved) and saved != @state() {
+  if @saved_state is some(saved) and saved != @state() {
     return "the state is wrong for its shards"
   }
 

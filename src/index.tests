@@ -34,7 +34,7 @@ test "an index that an earlier version wrote keeps no changes, and has a state a
 }
 
 test "the wrong state, or an oversized change file, is a flaw in an index" {
-  empty = Index.empty(100, 1m, 2)
+  empty = Index.empty(100, 1m, each(0, 2))
   expect Index { ..empty, saved_state: "0".repeat(64) }.flaw() is not none
 
   bytes: Size = each(100, 101)

@@ -270,9 +270,6 @@ fn adjust(path: Path, wanted: Adjustment) -> (Index, LogLine?) {
   state = disk.recover(feed)
   was = state.index
   next = was.with_settings(wanted.grace else was.grace, wanted.keep_changes else was.keep_changes)
-
-  // A wrong state goes unnoticed while no changes are kept, but would then stop every command.
-  if next.flaw() is some(flaw) { fail disk.Problem.damaged(path.display(), flaw) }
   cleanup_problem = switch(feed, state, next)
   (next, cleanup_problem)
 }

@@ -1472,13 +1472,7 @@ test "set doesn't turn on steps while the index's state is wrong" with scenarios
   with_three_shards(_ => {
     wrong = saved_index().replace(fetch_index().state, first_state)
     write_file("feed/public/index.json", wrong)
-    expect run_set("--keep-changes 5") == CommandResult {
-      exit_code: 3,
-      stderr: "shardfeed: \"feed\" is damaged: the state is wrong for its shards\n",
-    }
-
-    expect saved_index() == wrong and send([put_bare("g")]).exit_code == 0
-    expect run_set("--keep-changes 5") == in_force("3600", 5)
+    expect run_set("--keep-changes 5") == wrong_state and saved_index() == wrong
   })
 }
 

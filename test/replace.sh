@@ -90,6 +90,17 @@ mkdir -p feed/public/shards
 replace_feed
 expect_equal "$("$PROGRAM" verify feed)" "generation 1: 3 products in 3 shards, all intact"
 
+begin_case "a backup gets a feed going again whose index has the wrong state"
+make_feed feed 40 1h
+cp -a feed new
+sed -i 's/"name":"5/"name":"6/' feed/public/index.json
+code=0
+"$PROGRAM" verify feed || code=$?
+expect_equal "$code" 3
+replace_feed
+expect_equal "$(put g | "$PROGRAM" apply feed - | cut -d '(' -f 1)" \
+  "generation 2: 4 products in 4 shards "
+
 leave_shard() {
   case $1 in
     altered) echo "$line_of_c" | tr c x > "$2" ;;

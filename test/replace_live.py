@@ -1,0 +1,90 @@
+#!/usr/bin/env python3
+"""Replaces a feed as README.md says to, while other programs are using it."""
+import json
+import os
+import re
+import shutil
+import subprocess
+import tempfile
+import threading
+from concurrent.futures import ThreadPoolExecutor
+from contextlib import contextmanager, suppress
+from pathlib import Path
+from subprocess import DEVNULL
+
+README = (Path(__file__).resolve().parent.parent / "README.md").read_text()
+STEPS = re.search(r"^## Replacing a feed.*?^```sh\n(.*?)^```", README, re.S | re.M)[1]
+TOP = Path.cwd()
+started = []
+
+(TOP / "commands").mkdir()
+(TOP / "commands/shardfeed").symlink_to(os.environ["PROGRAM"])
+
+# Any state that the steps pass through lasts long enough to be seen, as on a busy machine.
+for tool in ["cp", "ln", "mv", "rm"]:
+    (TOP / "commands" / tool).write_text(f'#!/bin/sh\n{shutil.which(tool)} "$@" && sleep 0.2\n')
+    (TOP / "commands" / tool).chmod(0o755)
+
+os.environ["PATH"] = f"{TOP}/commands:{os.environ['PATH']}"
+
+
+def shell(command, input=""):
+    return subprocess.run(["sh", "-ec", command], input=input, text=True, capture_output=True)
+
+
+def start(command):
+    """Runs a command, and leaves it to `repeating` to see the end of one that waits for the lock."""
+    run = subprocess.Popen(command.split(), stdin=DEVNULL, stdout=DEVNULL, stderr=DEVNULL)
+    started.append(run)
+    with suppress(subprocess.TimeoutExpired):
+        run.wait(0.1)
+
+
+def succeed(command, input=""):
+    outcome = shell(command, input)
+    assert outcome.returncode == 0, outcome.stderr
+    return outcome.stdout
+
+
+def begin_case(title):
+    print(title, flush=True)
+    os.chdir(tempfile.mkdtemp(dir=TOP))
+
+
+def make_feed(folder, ids):
+    lines = [json.dumps({"op": "put", "product": {"id": id, "variants": []}}) for id in ids]
+    succeed(f"shardfeed init {folder}; shardfeed apply {folder} -", "\n".join(lines))
+
+
+def live_ids():
+    return [json.loads(line)["id"] for line in succeed("shardfeed cat feed").splitlines()]
+
+
+@contextmanager
+def repeating(*actions):
+    """Does each action over and over, in a thread of its own, and passes on its failure."""
+    done = threading.Event()
+
+    def repeat(action):
+        while not done.is_set():
+            action()
+
+    with ThreadPoolExecutor(len(actions)) as pool:
+        runs = [pool.submit(repeat, action) for action in actions]
+        try:
+            yield
+        finally:
+            done.set()
+            pool.shutdown()
+            while started:
+                started.pop().wait()
+    for run in runs:
+        run.result()
+
+
+begin_case("a job runs init during the steps")
+make_feed("feed", ["a"])
+make_feed("new", ["a", "b"])
+with repeating(lambda: start("shardfeed init feed")):
+    succeed(STEPS)
+assert live_ids() == ["a", "b"]

@@ -60,6 +60,24 @@ def live_ids():
     return [json.loads(line)["id"] for line in succeed("shardfeed cat feed").splitlines()]
 
 
+def read_as_partner(index):
+    """Fetches every shard of an index, and returns the ids."""
+    shards = json.loads(index)["shards"]
+    contents = "".join(Path("feed/public/shards", shard["name"]).read_text() for shard in shards)
+    return [json.loads(line)["id"] for line in contents.splitlines()]
+
+
+def partner(*catalogs):
+    """Each call finishes the index that's live now, and checks that a new reader gets a catalog."""
+    first = Path("feed/public/index.json").read_text()
+
+    def look():
+        assert read_as_partner(first) == catalogs[0]
+        assert read_as_partner(Path("feed/public/index.json").read_text()) in catalogs
+
+    return look
+
+
 @contextmanager
 def repeating(*actions):
     """Does each action over and over, in a thread of its own, and passes on its failure."""
@@ -88,3 +106,11 @@ make_feed("new", ["a", "b"])
 with repeating(lambda: start("shardfeed init feed")):
     succeed(STEPS)
 assert live_ids() == ["a", "b"]
+
+for command in ["init feed", "apply feed -", "recover feed", "set feed --grace 2h", "verify feed"]:
+    begin_case(f"one whole catalog is served throughout, while a job runs {command}")
+    make_feed("feed", ["a"])
+    make_feed("new", ["a", "b"])
+    with repeating(partner(["a"], ["a", "b"]), lambda: start(f"shardfeed {command}")):
+        succeed(STEPS)
+    assert live_ids() == ["a", "b"]

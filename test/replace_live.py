@@ -14,6 +14,7 @@ from subprocess import DEVNULL
 
 README = (Path(__file__).resolve().parent.parent / "README.md").read_text()
 STEPS = re.search(r"^## Replacing a feed.*?^```sh\n(.*?)^```", README, re.S | re.M)[1]
+FINGERPRINT = "find feed/ -type f -exec sha256sum {} + | sort"
 TOP = Path.cwd()
 started = []
 
@@ -51,9 +52,9 @@ def begin_case(title):
     os.chdir(tempfile.mkdtemp(dir=TOP))
 
 
-def make_feed(folder, ids):
+def make_feed(folder, ids, options=""):
     lines = [json.dumps({"op": "put", "product": {"id": id, "variants": []}}) for id in ids]
-    succeed(f"shardfeed init {folder}; shardfeed apply {folder} -", "\n".join(lines))
+    succeed(f"shardfeed init {folder} {options}; shardfeed apply {folder} -", "\n".join(lines))
 
 
 def live_ids():
@@ -100,6 +101,18 @@ def repeating(*actions):
         run.result()
 
 
+def replace_or_stop(steps, catalog):
+    """The steps have to put in this catalog, or else say why not and leave the live feed alone."""
+    was, files = live_ids(), succeed(FINGERPRINT)
+    with repeating(partner(was, catalog)):
+        outcome = shell(steps)
+    if outcome.returncode == 0:
+        assert live_ids() == catalog
+    else:
+        assert outcome.stderr and succeed(FINGERPRINT) == files, outcome.stderr
+    return outcome.returncode == 0
+
+
 begin_case("a job runs init during the steps")
 make_feed("feed", ["a"])
 make_feed("new", ["a", "b"])
@@ -114,3 +127,15 @@ for command in ["init feed", "apply feed -", "recover feed", "set feed --grace 2
     with repeating(partner(["a"], ["a", "b"]), lambda: start(f"shardfeed {command}")):
         succeed(STEPS)
     assert live_ids() == ["a", "b"]
+
+if not os.access("/dev/shm", os.W_OK) or os.stat("/dev/shm").st_dev == TOP.stat().st_dev:
+    Path(os.environ["SKIP_FILE"]).write_text("there's no second file system for the last cases")
+    raise SystemExit
+
+MANY = [f"{number:04}" for number in range(300)]
+
+with tempfile.TemporaryDirectory(dir="/dev/shm") as other_disk:
+    begin_case("a backup is restored from another disk")
+    make_feed("feed", ["a"])
+    make_feed(f"{other_disk}/backup", MANY, "--max-shard-size 40")
+    replace_or_stop(re.sub(r"\bnew\b", f"{other_disk}/backup", STEPS), MANY)

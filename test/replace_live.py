@@ -139,3 +139,25 @@ with tempfile.TemporaryDirectory(dir="/dev/shm") as other_disk:
     make_feed("feed", ["a"])
     make_feed(f"{other_disk}/backup", MANY, "--max-shard-size 40")
     replace_or_stop(re.sub(r"\bnew\b", f"{other_disk}/backup", STEPS), MANY)
+
+    # Each layout is made from `feed` and `new`, and comes with the new feed's path.
+    for layout, path, has_to_work in [
+        ("mkdir backups; mv new backups", "backups/new", True),
+        ("mv new/public new/www; ln -s www new/public", "new", True),
+        ("mv feed first; ln -s first feed", "new", True),
+        ("mv feed first; ln -s first feed; mv new $AWAY", "$AWAY/new", True),
+        ("mv new $AWAY; ln -s $AWAY/new new", "new", False),
+        ("mkdir backups; mv new backups/a; ln -s a backups/new", "backups/new", False),
+        ("mv new/public new/www; ln -s $PWD/new/www new/public", "new", False),
+        ("mv new/public/shards new/a; ln -s ../../new/a new/public/shards", "new", False),
+        ("mv new feed", "feed/new", False),
+        ("mkdir -p old/public", "new", False),
+    ]:
+        begin_case(f"the steps work or stop, after {layout}")
+        os.environ["AWAY"] = tempfile.mkdtemp(dir=other_disk)
+        make_feed("feed", ["a"])
+        make_feed("new", ["a", "b"])
+        succeed(layout)
+        has_worked = replace_or_stop(re.sub(r"\bnew\b", path, STEPS), ["a", "b"])
+        assert has_worked or not has_to_work
+        assert has_worked or succeed(f"shardfeed verify {path}")

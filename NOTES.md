@@ -23,6 +23,8 @@ None.
 15. `set` leaves the index's shards, state and generation as they were.
 16. Both settings change together or not at all, whatever crashes and whatever else is running.
 17. No command publishes from, or removes a file because of, an index whose `state` is wrong.
+18. Replacing a feed as README.md says never serves an index without its files, or a catalog that's
+    neither the old feed's nor the new one's.
 
 ## Other rules
 - A refusal doesn't stop its batch. The product stays as it was last published.
@@ -33,6 +35,8 @@ None.
 - No space is set aside for recovery. If a switch leaves no room for retired.json, runs fail until
   some other space is freed.
 - A feed may be replaced by hand. Rule 4 then depends on the steps in README.md.
+- A `replace` that stops may have copied files into the new feed. If the power fails just as it
+  swaps, the old feed may come back, without the shards of the index that was live for that moment.
 - Writers are on one machine.
 - `init` fixes the size limit. Run again, it does nothing if its options, with their defaults, are
   the settings now in force, and fails if they aren't. It also fails in a folder with shards but no

@@ -176,24 +176,47 @@ checked, until it gains one.
 
 ## Replacing a feed
 To change the size limit that `init` fixed, or to restore a backup, prepare the other feed in a
-folder of its own. Partners may still be reading the old shards, so `inherit` copies each intact one
-that the new feed lacks or has damaged. It also records what the old feed has promised them, so each
-shard stays for that long at least, whatever the new feed's grace period is. The `find` brings along
-any files of your own, such as `.htaccess`.
+folder of its own, here `new`, and run these steps.
 
 ```sh
-flock feed sh -ec '
-  shardfeed inherit new feed
-  shardfeed verify new
-  find feed/public/shards/ -mindepth 1 -maxdepth 1 ! -name "*.jsonl" \
-    -exec cp -at new/public/shards {} +
-  sync -f new
-  mv -T feed old && mv -T new feed'
+find feed/public/shards/ -mindepth 1 -maxdepth 1 ! -name "*.jsonl" \
+  -exec cp -at new/public/shards {} +
+if [ ! -L feed ]; then
+  shardfeed replace feed --with new --save-as old
+else
+  flock feed sh -ec '
+    shardfeed inherit new feed
+    shardfeed verify new
+    sync -f new
+    ln -sfn new feed'
+fi
 ```
 
-There's no feed between those two moves. If `feed` is a link, end with `ln -sfn new feed` instead,
-which leaves no gap. The new feed has its own `generation`, which may be lower, and doesn't get the
-batches that ran before the lock was taken. Hold the lock while you make a backup, too.
+Either way, the new feed goes live in one step, and there's never a moment with no feed. `replace`
+takes both feeds' locks, so don't run it under `flock`. It does what `inherit` and `verify` do, and
+then swaps the folders, which leaves the old feed at `old`.
+
+Partners may still be reading the old shards, so `inherit` copies each intact one that the new feed
+lacks or has damaged. It also records what the old feed has promised them, so each shard stays for
+that long at least, whatever the new feed's grace period is.
+
+The steps stop with a message, before the live feed changes, if one feed is inside the other or the
+new one fails `verify`. Unless `feed` is a link, they also have these limits:
+
+- **`new` has to be on the same file system,** and can't be a link. To restore a backup from another
+  disk, first copy it over, as with `cp -a /mnt/backup new`.
+- That file system has to be able to swap two folders. ext4, XFS and Btrfs can, and NFS can't.
+- Nothing may be at `old` yet.
+- If `new/public` or its `shards` is a link, it has to work after a move, so make it relative.
+
+If `replace` is killed just before the swap, `feed` is unchanged, and it's the **new** feed that's at
+`old`. A repeat then changes nothing. So after a crash, see which is which before you delete either.
+
+If `feed` is a link, `new` stays where it is, on any disk, so give the next one another name. Run
+nothing else on `new` during those steps, since that would start the old shards' grace too soon.
+
+The new feed has its own `generation`, which may be lower, and doesn't get the batches that ran
+before the lock was taken. Hold the lock while you make a backup, as in `flock feed cp -a feed copy`.
 
 If the old feed has lost its folders, first run `mkdir -p feed/public/shards`. If its index is
 missing or damaged, `inherit` warns, and takes its grace period to be the new feed's. Don't delete

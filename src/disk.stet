@@ -4,6 +4,7 @@
 //     public/shards/      the shards and the change files, which are written and retired alike
 //     retired.json        the ledger of grace periods, which partners don't need
 import file_changes
+import file_details
 import io
 import json
 import unix { Process }
@@ -17,6 +18,16 @@ pub type Problem =
   | other_settings(folder: Text)
   | lost_index(folder: Text)
   | damaged(file: Text, reason: LogLine)
+  | not_replaced(path: Text, Obstacle)
+
+pub table Obstacle | message: LogLine {
+  link             | "is a link. README.md has other steps for those"
+  other_disk       | "is on another file system. Copy it beside the live feed first"
+  taken            | "is already there"
+  overlap          | "is the other feed, or is inside it"
+  fixed_links      | "has a link that only works where it is now"
+  no_swap          | "is on a file system that can't swap two folders"
+}
 
 pub Problem is Shown {
   fn text(self) -> LogLine {
@@ -25,6 +36,7 @@ pub Problem is Shown {
       :other_settings(folder) => "{folder} is already a feed, with other settings"
       :lost_index(folder) => "{folder} has shards but no index"
       :damaged(file, reason) => "{file} is damaged: {reason}"
+      :not_replaced(path, obstacle) => "nothing was replaced, since {path} {obstacle.message}"
     }
   }
 }
@@ -447,6 +459,8 @@ pub type Recovered {
   pub readonly ledger: Ledger,
   pub readonly removed: Size,
 }
+  // A switch starts from one of these, so it never builds on an index whose state is wrong.
+  claim @index.has_right_state()
 
 // Starts the grace period of the last switch, and removes the shards whose grace is over, those
 // that were never published, and half-written files.
@@ -507,6 +521,7 @@ pub fn recover(feed: LockedFeed) -> Recovered {
   claim never uses files except [
     files.read,
     io.Folder.sync,
+    io.sync_parent,
     remove_shard,
     file_changes.remove_temps,
     save_ledger,
@@ -517,6 +532,7 @@ pub fn recover(feed: LockedFeed) -> Recovered {
 
   current = read_index(feed.served)
   feed.served.public.sync()
+  io.sync_parent(feed.served.path)  // Or the feed before it, if `swap` was killed.
   now = read_clocks()
 
   // With no ledger, any shard may have been retired just now.
@@ -596,4 +612,54 @@ pub fn inherit(feed: LockedFeed, replaced: Feed, last_index: Index) {
 
   // A copy that was found there may be from a run that was killed.
   feed.served.shards.sync()
+}
+
+// Fails if the feeds aren't two separate trees of folders.
+pub fn check_apart(first: Path, second: Path) {
+  if io.is_within(first, second) { fail Problem.not_replaced(first.display(), :overlap) }
+  if io.is_within(second, first) { fail Problem.not_replaced(second.display(), :overlap) }
+}
+
+// Finds most of what would stop `swap`, before the new feed is changed for nothing.
+pub fn check_movable(live: Path, next: Path, aside: Path) {
+  here = file_details.metadata(live, follow: false) else fail Problem.not_a_feed(live.display())
+  there = file_details.metadata(next, follow: false) else fail Problem.not_a_feed(next.display())
+  if here.kind == :link { fail Problem.not_replaced(live.display(), :link) }
+  if there.kind == :link { fail Problem.not_replaced(next.display(), :link) }
+  if there.device != here.device { fail Problem.not_replaced(next.display(), :other_disk) }
+  if file_details.metadata(aside, follow: false) is not none {
+    fail Problem.not_replaced(aside.display(), :taken)
+  }
+
+  check_apart(aside, live)
+}
+
+// Whether a partner who goes by this path gets the feed's index and its shards.
+fn is_served_at(path: Path, feed: Feed) -> Bool {
+  (leads_to(public_folder(path), feed.public)
+      and leads_to(shard_folder(path), feed.shards)) catch io.Error { reason: :denied, .. } {
+    false
+  }  // A link now leads out of the folder.
+}
+
+// It's moved aside first. If the swap left the old feed where the next one was, a run that was
+// killed and repeated would bring that back.
+fn move_in(live: LockedFeed, next: LockedFeed, aside: Path) {
+  origin = next.served.path
+  io.rename_new(origin, aside)
+  if not is_served_at(aside, next.served) {
+    fail Problem.not_replaced(origin.display(), :fixed_links)
+  }
+
+  if not io.swap(aside, live.served.path) { fail Problem.not_replaced(origin.display(), :no_swap) }
+}
+
+// Puts the next feed in the live one's place in one step, and leaves that one at `aside`.
+pub fn swap(live: LockedFeed, next: LockedFeed, aside: Path) {
+  next.top.sync_tree()
+  move_in(live, next, aside) catch e {
+    // A swap that failed may still have happened.
+    if leads_to(aside, next.top) { io.rename_new(aside, next.served.path) }
+    fail e
+  }
 }

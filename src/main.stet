@@ -20,18 +20,17 @@ claim never uses files except [
   disk.publish,
   disk.recover,
   disk.inherit,
+  disk.swap,
 ]
 
-// A run takes the lock once, so no other writer can come between its reading and its publishing.
-claim before disk.lock(_, _) { disk.lock never called }
+// A run takes no lock once it has read an index, so no other writer can come between its reading
+// and its publishing.
+claim before disk.lock(_, _) { disk.read_index never called }
 
 // A switch starts from the index and the ledger that the latest recovery left.
 claim before disk.publish(_, state, _) {
   last disk.recover returned recovered and identical(state, recovered)
 }
-
-// It never builds on an index whose state shows that it's damaged.
-claim before disk.publish(_, state, _) { state.index.has_right_state() }
 
 // What's published is that index, rewritten by the batch that was read. `set` reads none.
 claim before disk.publish(_, state, next) {
@@ -67,6 +66,7 @@ type Command =
   | cat(feed: cli.File)  // print every product, as a partner would read them
   | changes(feed: cli.File, state: State)  // print what has changed since STATE
   | verify(feed: cli.File)  // check every shard and change file against the index
+  | replace(feed: cli.File, Handover)  // put another feed in FEED's place, in one step
   | inherit(feed: cli.File, replaced: cli.File)  // ready FEED to take the place of REPLACED
 
 data Policy {
@@ -84,6 +84,11 @@ data Mode {
   repair: Bool,  // take each missing or damaged shard as empty, and drop each broken step
 }
 
+data Handover {
+  next: cli.File,   // the feed to put there, from the same file system
+  aside: cli.File,  // where to move the feed that it replaces
+}
+
 type Period = Duration where it >= 0s, "can't be negative"
 
 Options is cli.Cli { command as "COMMAND" }
@@ -94,6 +99,7 @@ Policy is cli.Cli {
 
 Adjustment is cli.Cli { keep_changes as "--keep-changes N" }
 Mode is cli.Cli
+Handover is cli.Cli { next as "--with NEW", aside as "--save-as OLD" }
 
 const exit_refused: u8 = 1
 const exit_bad_input: u8 = 2
@@ -361,16 +367,13 @@ fn verify(path: Path) -> u8 {
   0
 }
 
-// The steps in README.md hold the lock of the feed that's replaced, until they've moved it.
-fn inherit(path: Path, replaced_path: Path) -> u8 {
+fn take_over(feed: disk.LockedFeed, replaced: disk.Feed) {
   // It goes by the old feed's own index, if that can be read.
   claim before disk.inherit(_, from, promised) {
     (last disk.read_index(from) returned found and found == promised)
       or disk.read_index(from) failed _
   }
 
-  replaced = disk.open(replaced_path)
-  feed = disk.lock(path)
   own = disk.read_index(feed.served)
 
   // A lost or damaged index may be the very reason that a backup is being restored.
@@ -380,6 +383,35 @@ fn inherit(path: Path, replaced_path: Path) -> u8 {
   }
 
   disk.inherit(feed, replaced, last_index)
+}
+
+// The steps in README.md hold the lock of the feed that's replaced, until they've changed its link.
+fn inherit(path: Path, replaced_path: Path) -> u8 {
+  disk.check_apart(path, replaced_path)
+  replaced = disk.open(replaced_path)
+  take_over(disk.lock(path), replaced)
+  0
+}
+
+fn hand_over(path: Path, next_path: Path, aside: Path) -> u8 {
+  // A feed only goes live once it has inherited from the old one, and then passed `verify`.
+  claim before verify(_) { disk.inherit returned _ }
+  claim before disk.swap(live, next, _) {
+    disk.lock(path) returned live
+      and disk.lock(next_path) returned next
+      and disk.inherit(next, live.served) returned _
+      and verify(next_path) returned 0
+  }
+
+  claim if succeeds and result == 0 { disk.swap returned _ }
+
+  disk.check_apart(path, next_path)  // Or it would wait for its own lock.
+  live = disk.lock(path)
+  next = disk.lock(next_path)
+  disk.check_movable(path, next_path, aside)
+  take_over(next, live.served)
+  if verify(next_path) != 0 { return exit_failed }
+  disk.swap(live, next, aside)
   0
 }
 
@@ -392,11 +424,15 @@ fn run(command: Command) -> u8 {
     :cat(feed) => cat(feed.path())
     :changes(feed, state) => print_changes(feed.path(), state)
     :verify(feed) => verify(feed.path())
+    :replace(feed, wanted) => hand_over(feed.path(), wanted.next.path(), wanted.aside.path())
     :inherit(feed, replaced) => inherit(feed.path(), replaced.path())
   }
 }
 
 fn main() -> u8 {
+  // It takes the lock once, except that a replacement takes one for each of its feeds.
+  claim disk.lock.calls.size <= 2
+  claim disk.lock.calls.size <= 1 or hand_over called
   claim if result == 0 {
     every update returned outcome { outcome.refusals.is_empty() }
   }

@@ -513,6 +513,93 @@ test "whatever fails, inherit harms neither feed and can be run again" with scen
   })
 }
 
+const replace_command = "replace feed --with new --save-as old"
+
+// Starts with a live feed of a, and a new one of z that has one second's grace.
+fn with_two_feeds(scene: fn(partner.Published)) {
+  with_feed(grace: 1h, () => {
+    _ = send([put("a", 50)])
+    expect run_command("init new --max-shard-size 200 --grace 1s").exit_code == 0
+    expect run_command("apply new -", input: put("z", 50)).exit_code == 0
+    scene(fetch_index())
+  })
+}
+
+test "what replace has done survives a power cut, and a repeat doesn't undo it" with scenarios {
+  with_two_feeds(earlier => {
+    expect run_command(replace_command)
+      == CommandResult { stdout: "generation 1: 1 product in 1 shard, all intact\n" }
+    main_host().power_loss()
+    main_host().start()
+    expect run_command(replace_command).exit_code == 3
+    expect ids_in("feed") == "z" and ids_in("old") == "a"
+    expect fetch_catalog(earlier).keys() == ["a"]
+  })
+}
+
+test "whatever fails, replace leaves one whole feed live, and loses neither" with scenarios {
+  with_two_feeds(earlier => {
+    outcome = simulate(() => run_command(replace_command))
+    expect run_command("recover feed").exit_code == 0
+    expect fetch_catalog(earlier).keys() == ["a"]
+
+    other: Str = if read_file("new/public/index.json") is none { "old" } else { "new" }
+    found = "{ids_in("feed")} {other} {ids_in(other)}"
+    expect found == "z old a" or (outcome.exit_code != 0 and ["a new z", "a old z"].has(found))
+  })
+}
+
+test "whenever another command comes, replace finishes and partners get their period"
+    with scenarios {
+  set_time_limit(120s)
+  with_two_feeds(earlier => {
+    command: Str = each("init feed --max-shard-size 200", "recover new", replace_command)
+    operation = each(1..=most_operations)
+    (outcome, other) = sim.pause_at_file_operation(
+      operation,
+      2h,
+      () => run_command(replace_command),
+      _ => {
+        started = scenarios.start_command(command)
+        wait(1s)
+        expect fetch_catalog(fetch_index()).size == 1 and fetch_catalog(earlier).size == 1
+        started
+      },
+    )
+
+    if operation == most_operations { expect other is none }  // So no operation was left out.
+    other_code = other?.wait_for_exit(1m)
+    if command == replace_command and other_code == 0 {
+      expect outcome.exit_code == 3
+    } else {
+      expect outcome.exit_code == 0
+    }
+
+    expect ids_in("feed") == "z" and ids_in("old") == "a"
+    for delay in [0s, 1h - 1s] {
+      wait(delay)
+      expect run_command("recover feed").stdout == "0 shards removed, 1 still in grace\n"
+    }
+  })
+}
+
+test "replace says what's in its way, and changes neither feed" with scenarios {
+  with_two_feeds(_ => {
+    write_file("taken", "")
+    main_host().run_function(() => file_details.make_symlink("new", "link"))
+    (operands, reason): (Str, Str) = each(
+      ("feed --with new --save-as taken", "taken is already there"),
+      ("feed --with feed --save-as old", "feed is the other feed, or is inside it"),
+      ("feed --with link --save-as old", "link is a link. README.md has other steps for those"),
+      ("link --with feed --save-as old", "link is a link. README.md has other steps for those"),
+    )
+
+    expect run_command("replace {operands}")
+      == CommandResult { exit_code: 3, stderr: "shardfeed: nothing was replaced, since {reason}\n" }
+    expect ids_in("feed") == "a" and files_in("new/public/shards").size == 1
+  })
+}
+
 test "the public folder and the shards' may be links within the feed" with scenarios {
   with_feed(() => {
     main_host().run_function(() => {

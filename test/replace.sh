@@ -78,7 +78,7 @@ begin_case "the feed is a link"
 make_feed first 40 1h
 ln -s first feed
 make_feed new 100 0s
-sh -ec "$(printf '%s\n' "$steps" | sed 's/mv -T feed old && mv -T new feed/ln -sfn new feed/')"
+replace_feed
 expect_equal "$(readlink feed)" new
 expect_equal "$("$PROGRAM" recover feed)" "0 shards removed, 3 still in grace"
 

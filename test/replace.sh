@@ -50,6 +50,14 @@ expect_equal "$(finish_reading retired-index; finish_reading last-index)" "$want
 expect_equal "$summary" "0 shards removed, 2 still in grace"
 expect_equal "$("$PROGRAM" verify feed)" "generation 1: 2 products in 2 shards, all intact"
 
+begin_case "the owner's files come along, wherever they are"
+make_feed feed 40 1h
+make_feed new 100 1h
+own_files=".htpasswd public/.htaccess public/shards/sample.jsonl"
+for file in $own_files; do echo "$file" > "feed/$file"; done
+replace_feed
+for file in $own_files; do expect_equal "$(cat "feed/$file")" "$file"; done
+
 begin_case "a backup is restored over a damaged shard"
 make_feed feed 40 1h
 cp -a feed new

@@ -24,7 +24,8 @@ None.
 16. Both settings change together or not at all, whatever crashes and whatever else is running.
 17. No command publishes from, or removes a file because of, an index whose `state` is wrong.
 18. Replacing a feed as README.md says never serves an index without its files, or a catalog that's
-    neither the old feed's nor the new one's.
+    neither the old feed's nor the new one's. Each of the owner's files is in its place from the
+    moment that the new feed is live.
 
 ## Other rules
 - A refusal doesn't stop its batch. The product stays as it was last published.
@@ -35,6 +36,11 @@ None.
 - No space is set aside for recovery. If a switch leaves no room for retired.json, runs fail until
   some other space is freed.
 - A feed may be replaced by hand. Rule 4 then depends on the steps in README.md.
+- The program's own files are `retired.json`, `public/index.json` and whatever is named like a shard
+  in `public/shards`. Anywhere else, those names are the owner's, and `inherit` copies them.
+- `inherit` copies a link as a link. It stops if a file of the old feed's has the name of a folder in
+  the new one that isn't empty, or if it can't keep a group that affects access. The feed's folder,
+  `public` and `shards` keep the permissions that they have in the new feed.
 - A `replace` that stops may have copied files into the new feed. If the power fails just as it
   swaps, the old feed may come back, without the shards of the index that was live for that moment.
 - Writers are on one machine.

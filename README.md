@@ -179,8 +179,6 @@ To change the size limit that `init` fixed, or to restore a backup, prepare the 
 folder of its own, here `new`, and run these steps.
 
 ```sh
-find feed/public/shards/ -mindepth 1 -maxdepth 1 ! -name "*.jsonl" \
-  -exec cp -at new/public/shards {} +
 if [ ! -L feed ]; then
   shardfeed replace feed --with new --save-as old
 else
@@ -200,8 +198,13 @@ Partners may still be reading the old shards, so `inherit` copies each intact on
 lacks or has damaged. It also records what the old feed has promised them, so each shard stays for
 that long at least, whatever the new feed's grace period is.
 
-The steps stop with a message, before the live feed changes, if one feed is inside the other or the
-new one fails `verify`. Unless `feed` is a link, they also have these limits:
+It copies your own files too, such as `.htaccess`, from anywhere in the old feed's folder to the same
+place in the new one. They keep their permissions, and their owner if you may set that. If both feeds
+have one, the old feed's wins. Don't edit them during the steps.
+
+The steps stop with a message, before the live feed changes, if one feed is inside the other, the new
+one fails `verify`, or a file of yours can't be copied, as a socket or one that you can't read can't.
+Unless `feed` is a link, they also have these limits:
 
 - **`new` has to be on the same file system,** and can't be a link. To restore a backup from another
   disk, first copy it over, as with `cp -a /mnt/backup new`.
@@ -275,11 +278,15 @@ Proved of the commands:
 - Only a repair takes a shard or a change file as lost, and only if it's missing or fails `verify`'s
   check. Each of the others has passed that check. The new index only names a lost shard if the run
   has saved it again, or found it mended.
-- `inherit` removes nothing, and only saves a shard under the hash of its contents.
+- In bringing the old shards along, `inherit` removes nothing, and only saves a shard under the hash
+  of its contents. That copying your own files harms none of the program's is only tested.
+- `replace` only swaps once it has locked both feeds, has copied the shards and your files as
+  `inherit` does, and `verify` has then passed the new one.
 - `verify` only passes a feed once it has read every file of the index, and found it as described.
 - No command publishes from an index whose `state` is wrong, or removes a shard because of one.
 - Writing a shard, switching the index and recovering all need the feed's exclusive lock. A run
-  takes it only once, so no other writer comes between its reading and its publishing.
+  takes it only once, so no other writer comes between its reading and its publishing. `replace`
+  takes two locks, and reads neither index until it has both.
 
 Where the proofs stop:
 - They're about the file calls that one run makes, and not about what a crash leaves on the disk.
@@ -322,6 +329,9 @@ Only tested:
 - That a run stays in one feed when another takes its place. This is tried at each file operation.
 - That the steps under "Replacing a feed" bring every intact shard along, and keep the promises of
   earlier indexes. A script runs them as written there, on damaged feeds and several in a row.
+- That those steps serve one whole catalog at every moment, stop if they must, and put each of your
+  files in place. A script runs them beside other commands, with random trees of files and from
+  another disk. `replace` is also simulated with kills, power cuts and disk errors.
 - That grace holds over a long history. Each simulated one has 150 random events: batches, waits,
   crashes, reboots, and changes of date or settings. After each, a partner fetches every index
   that's in grace.

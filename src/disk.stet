@@ -1,4 +1,4 @@
-// A feed's folder. This is the only module that writes files.
+// A feed's folder. This is the only module that writes files, with the help of ./copying.
 //
 //     public/index.json   the current index
 //     public/shards/      the shards and the change files, which are written and retired alike
@@ -8,6 +8,7 @@ import file_details
 import io
 import json
 import unix { Process }
+import ./copying
 import ./grace { Clocks, Ledger, longest, period_of }
 import ./index { ChangeFile, Entry, Index, Lost, is_shard_name }
 import ./product { Product, ids_ascend }
@@ -612,6 +613,33 @@ pub fn inherit(feed: LockedFeed, replaced: Feed, last_index: Index) {
 
   // A copy that was found there may be from a run that was killed.
   feed.served.shards.sync()
+}
+
+fn is_same_folder(first: io.Folder, second: io.Folder) -> Bool {
+  file_details.metadata_of(first).is_same_file(file_details.metadata_of(second))
+}
+
+// Copies all but the program's own files. `public` and `shards` may be links, so the folders that
+// they lead to may turn up anywhere, in either feed.
+fn copy_own_files(feed: LockedFeed, replaced: Feed, source: io.Folder, target: io.Folder) {
+  copying.copy_contents(source, target, (from, to) => {
+    is_top = is_same_folder(to, feed.top)
+    is_public = is_same_folder(to, feed.served.public) or is_same_folder(from, replaced.public)
+    is_shards = is_same_folder(to, feed.served.shards) or is_same_folder(from, replaced.shards)
+    from.list_names().filter(name => {
+      is_ours = (is_top and (name == ledger_file or name == "public"))
+        or (is_public and (name == index_file or name == "shards"))
+        or (is_shards and is_shard_name(name))
+      not is_ours
+    })
+  })
+}
+
+// Copies the owner's files into a feed, from the same places in the one that it replaces.
+pub fn inherit_own_files(feed: LockedFeed, replaced: Feed) {
+  copy_own_files(feed, replaced, io.Folder.open_to_read(replaced.path), feed.top)
+  copy_own_files(feed, replaced, replaced.public, feed.served.public)
+  copy_own_files(feed, replaced, replaced.shards, feed.served.shards)
 }
 
 // Fails if the feeds aren't two separate trees of folders.

@@ -20,6 +20,7 @@ claim never uses files except [
   disk.publish,
   disk.recover,
   disk.inherit,
+  disk.inherit_own_files,
   disk.swap,
 ]
 
@@ -383,6 +384,7 @@ fn take_over(feed: disk.LockedFeed, replaced: disk.Feed) {
   }
 
   disk.inherit(feed, replaced, last_index)
+  disk.inherit_own_files(feed, replaced)
 }
 
 // The steps in README.md hold the lock of the feed that's replaced, until they've changed its link.
@@ -395,11 +397,15 @@ fn inherit(path: Path, replaced_path: Path) -> u8 {
 
 fn hand_over(path: Path, next_path: Path, aside: Path) -> u8 {
   // A feed only goes live once it has inherited from the old one, and then passed `verify`.
-  claim before verify(_) { disk.inherit returned _ }
+  claim before verify(_) {
+    disk.inherit returned _ and disk.inherit_own_files returned _
+  }
+
   claim before disk.swap(live, next, _) {
     disk.lock(path) returned live
       and disk.lock(next_path) returned next
       and disk.inherit(next, live.served) returned _
+      and disk.inherit_own_files(next, live.served) returned _
       and verify(next_path) returned 0
   }
 

@@ -519,6 +519,7 @@ const replace_command = "replace feed --with new --save-as old"
 fn with_two_feeds(scene: fn(partner.Published)) {
   with_feed(grace: 1h, () => {
     _ = send([put("a", 50)])
+    write_file("feed/public/.htaccess", "Require valid-user")
     expect run_command("init new --max-shard-size 200 --grace 1s").exit_code == 0
     expect run_command("apply new -", input: put("z", 50)).exit_code == 0
     scene(fetch_index())
@@ -534,6 +535,7 @@ test "what replace has done survives a power cut, and a repeat doesn't undo it" 
     expect run_command(replace_command).exit_code == 3
     expect ids_in("feed") == "z" and ids_in("old") == "a"
     expect fetch_catalog(earlier).keys() == ["a"]
+    expect read_file("feed/public/.htaccess") == "Require valid-user"
   })
 }
 
@@ -542,6 +544,7 @@ test "whatever fails, replace leaves one whole feed live, and loses neither" wit
     outcome = simulate(() => run_command(replace_command))
     expect run_command("recover feed").exit_code == 0
     expect fetch_catalog(earlier).keys() == ["a"]
+    expect read_file("feed/public/.htaccess") == "Require valid-user"
 
     other: Str = if read_file("new/public/index.json") is none { "old" } else { "new" }
     found = "{ids_in("feed")} {other} {ids_in(other)}"
@@ -554,7 +557,7 @@ test "whenever another command comes, replace finishes and partners get their pe
   set_time_limit(120s)
   with_two_feeds(earlier => {
     command: Str = each("init feed --max-shard-size 200", "recover new", replace_command)
-    operation = each(1..=most_operations)
+    operation = each(1..=240)
     (outcome, other) = sim.pause_at_file_operation(
       operation,
       2h,
@@ -567,7 +570,7 @@ test "whenever another command comes, replace finishes and partners get their pe
       },
     )
 
-    if operation == most_operations { expect other is none }  // So no operation was left out.
+    if operation == 240 { expect other is none }  // So no operation was left out.
     other_code = other?.wait_for_exit(1m)
     if command == replace_command and other_code == 0 {
       expect outcome.exit_code == 3
@@ -580,6 +583,17 @@ test "whenever another command comes, replace finishes and partners get their pe
       wait(delay)
       expect run_command("recover feed").stdout == "0 shards removed, 1 still in grace\n"
     }
+  })
+}
+
+test "the old feed's folder wins over a file, but its file doesn't remove a whole folder"
+    with scenarios {
+  with_two_feeds(_ => {
+    write_file("feed/docs", "old")
+    write_file("new/docs/terms", "new")
+    expect run_command(replace_command).exit_code == 3 and ids_in("feed") == "a"
+    expect run_command("replace new --with feed --save-as old").exit_code == 0
+    expect read_file("new/docs/terms") == "new"
   })
 }
 

@@ -1,8 +1,10 @@
 #!/usr/bin/env python3
 """Runs the built program with a standard stream that can't be written."""
+import fcntl
 import os
 import subprocess
 import tempfile
+import time
 
 TOP = os.getcwd()
 LOSE_B = "rm feed/public/shards/17d44e56*"
@@ -35,3 +37,63 @@ assert output_of('"$PROGRAM" verify feed') == "generation 3: 2 products in 2 sha
 
 begin_case("changes can't give the state that it reached")
 assert shell('"$PROGRAM" changes feed $STATE 2>/dev/full').returncode == 101
+
+REFUSED = """echo '{"op":"put_variant","id":"z","variant":{"sku":"x"}}' > batch"""
+LOSE_INDEX = "cp -a feed new; rm feed/public/index.json"
+
+# Each run comes with what to do first, and its exit code when all is written.
+RUNS = [
+    ("", "--help", 0),
+    ("", "init other", 0),
+    ("", "apply feed batch", 0),
+    ("", "set feed --grace 2h", 0),
+    ("", "recover feed", 0),
+    ("", "cat feed", 0),
+    ("", "verify feed", 0),
+    ("", "changes feed $STATE", 0),
+    (LOSE_B, "apply feed /dev/null --repair", 0),
+    (LOSE_INDEX, "inherit new feed", 0),
+    (LOSE_INDEX, "replace feed --with new --save-as old", 0),
+    (REFUSED, "apply feed batch", 1),
+    ("", "apply feed missing", 2),
+    ("", "frobnicate", 2),
+    (LOSE_B, "verify feed", 3),
+    ("", f"changes feed {'0' * 64}", 4),
+]
+
+
+def run_case(setup, arguments, redirection="", **streams):
+    """Returns the exit code as a shell shows it, what was written, and what's published."""
+    begin_case(f"{arguments} {redirection} {streams}")
+    shell(setup, check=True)
+    captured = {"stdout": subprocess.PIPE, "stderr": subprocess.PIPE} | streams
+    outcome = shell(f'"$PROGRAM" {arguments} {redirection} || exit $?', **captured)
+    published = shell("cat feed/public/index.json", capture_output=True).stdout
+    return outcome.returncode, {"stdout": outcome.stdout, "stderr": outcome.stderr}, published
+
+
+reader, closed_pipe = os.pipe()
+os.close(reader)
+
+# The exit code is only 0 or 1 if nothing was lost. Other codes, and what's published, don't change.
+for setup, arguments, usual_code in RUNS:
+    code, written, published = run_case(setup, arguments)
+    assert code == usual_code
+    for number, stream in [(1, "stdout"), (2, "stderr")]:
+        for redirection, streams, code_if_lost in [
+            (f"{number}>/dev/full", {}, 101),
+            (f"{number}>&-", {}, 101),
+            ("", {stream: closed_pipe}, 141),
+        ]:
+            code, _, now = run_case(setup, arguments, redirection, **streams)
+            assert code == (code_if_lost if written[stream] and usual_code <= 1 else usual_code), code
+            assert now == published
+
+begin_case("a run can't say that it has waited 10 s for the lock")
+lock = os.open("feed", os.O_RDONLY)
+fcntl.flock(lock, fcntl.LOCK_EX)
+with open("/dev/full", "w") as full:
+    waiting = subprocess.Popen([os.environ["PROGRAM"], "recover", "feed"], stderr=full)
+time.sleep(15)
+os.close(lock)
+assert waiting.wait() == 101

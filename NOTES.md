@@ -26,6 +26,7 @@ None.
 18. Replacing a feed as README.md says never serves an index without its files, or a catalog that's
     neither the old feed's nor the new one's. Each of the owner's files is in its place from the
     moment that the new feed is live.
+19. Exit code 0 or 1 means that everything the run had to report was written.
 
 ## Other rules
 - A refusal doesn't stop its batch. The product stays as it was last published.

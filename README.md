@@ -48,8 +48,11 @@ it's safe to repeat.
 | 2 | The command line is wrong, or the batch can't be read or has a bad line. Nothing has changed. |
 | 3 | The feed is missing or damaged, or the disk failed. The batch is published whole or not at all. |
 | 4 | `changes` found no step from that state, so fetch the shards. |
-| 101, 141 | Output couldn't be written, or its pipe was closed. A bug also gives 101. |
+| 101, 141 | Output or a line on standard error couldn't be written, or its pipe was closed. What was published stays published. A bug also gives 101. |
 | 102 | Memory ran out. The batch is published whole or not at all. |
+
+With 0 or 1, everything that the run had to report was written. A lost line on standard error doesn't
+change any other code.
 
 ## Serving the feed
 Serve `feed/public`. A partner fetches `index.json`, and then `shards/NAME` for each name that they
@@ -284,6 +287,8 @@ Proved of the commands:
   `inherit` does, and `verify` has then passed the new one.
 - `verify` only passes a feed once it has read every file of the index, and found it as described.
 - No command publishes from an index whose `state` is wrong, or removes a shard because of one.
+- Once the log has lost a line, or standard output has failed, 101 or 141 takes the place of exit
+  code 0 or 1. That the command line uses that log and that code for every run is only tested.
 - Writing a shard, switching the index and recovering all need the feed's exclusive lock. A run
   takes it only once, so no other writer comes between its reading and its publishing. `replace`
   takes two locks, and reads neither index until it has both.

@@ -5,3 +5,4 @@ limits src/main.stet
   may edit $1, $--with, $--save-as
   may read $2
   only src/copying may use FileControl.any_link_in  // The owner's links are copied as they are.
+  only src/reporting may use Stderr                // So no lost line goes unnoticed.

@@ -9,6 +9,7 @@ import ./catalog { was_written }
 import ./disk
 import ./index { Index, Lost, SizeLimit, State, StepLimit }
 import ./merging { Refusal }
+import ./reporting { Reporter }
 import ./rewriting { Loss }
 
 // These are the only ways that it changes a file.
@@ -435,6 +436,11 @@ fn run(command: Command) -> u8 {
   }
 }
 
+fn read_and_run() -> u8 {
+  options = cli.read<Options>("shardfeed") catch e { return cli.report(e) }
+  run(options.command) catch e { io.report(exit_failed, "shardfeed: {e}") }
+}
+
 fn main() -> u8 {
   // It takes the lock once, except that a replacement takes one for each of its feeds.
   claim disk.lock.calls.size <= 2
@@ -443,6 +449,7 @@ fn main() -> u8 {
     every update returned outcome { outcome.refusals.is_empty() }
   }
 
-  options = cli.read<Options>("shardfeed") catch e { return cli.report(e) }
-  run(options.command) catch e { io.report(exit_failed, "shardfeed: {e}") }
+  var reporter = Reporter.new()
+  code = with Log = edit reporter { read_and_run() }
+  reporter.finish(code)
 }

@@ -39,9 +39,9 @@ None.
 - A feed may be replaced by hand. Rule 4 then depends on the steps in README.md.
 - The program's own files are `retired.json`, `public/index.json` and whatever is named like a shard
   in `public/shards`. Anywhere else, those names are the owner's, and `inherit` copies them.
-- `inherit` copies a link as a link. It stops if a file of the old feed's has the name of a folder in
-  the new one that isn't empty, or if it can't keep a group that affects access. The feed's folder,
-  `public` and `shards` keep the permissions that they have in the new feed.
+- `inherit` copies a link as a link. It stops if a file of the old feed's has the name of a folder
+  in the new one that isn't empty, or if it can't keep a group that affects access. The feed's
+  folder, `public` and `shards` keep the permissions that they have in the new feed.
 - A `replace` that stops may have copied files into the new feed. If the power fails just as it
   swaps, the old feed may come back, without the shards of the index that was live for that moment.
 - Writers are on one machine.

@@ -48,11 +48,11 @@ it's safe to repeat.
 | 2 | The command line is wrong, or the batch can't be read or has a bad line. Nothing has changed. |
 | 3 | The feed is missing or damaged, or the disk failed. The batch is published whole or not at all. |
 | 4 | `changes` found no step from that state, so fetch the shards. |
-| 101, 141 | Output or a line on standard error couldn't be written, or its pipe was closed. What was published stays published. A bug also gives 101. |
+| 101, 141 | Output or a message couldn't be written, or its pipe was closed. A bug also gives 101. |
 | 102 | Memory ran out. The batch is published whole or not at all. |
 
-With 0 or 1, everything that the run had to report was written. A lost line on standard error doesn't
-change any other code.
+With 0 or 1, everything that the run had to report was written. If a line on standard error is lost,
+101 or 141 takes the place of those two codes and no others, and what was published stays published.
 
 ## Serving the feed
 Serve `feed/public`. A partner fetches `index.json`, and then `shards/NAME` for each name that they
@@ -171,7 +171,8 @@ even with `--repair`. To get the feed going again, do one of these:
 
 - If you know what was changed in the index, change it back, and run `verify`.
 - Otherwise copy a backup to `new`, or `init new` and load the whole catalog there. Then replace the
-  feed, as below. Give `new` at least the old grace period, since the old index isn't trusted for it.
+  feed, as below. Give `new` at least the old grace period, since the old index isn't trusted for
+  it.
 
 Don't delete or recompute `state` to get past the check. The next run would take the index at its
 word, and remove the shards that it leaves out. An index from before there was a `state` isn't
@@ -201,13 +202,13 @@ Partners may still be reading the old shards, so `inherit` copies each intact on
 lacks or has damaged. It also records what the old feed has promised them, so each shard stays for
 that long at least, whatever the new feed's grace period is.
 
-It copies your own files too, such as `.htaccess`, from anywhere in the old feed's folder to the same
-place in the new one. They keep their permissions, and their owner if you may set that. If both feeds
-have one, the old feed's wins. Don't edit them during the steps.
+It copies your own files too, such as `.htaccess`, from anywhere in the old feed's folder to the
+same place in the new one. They keep their permissions, and their owner if you may set that. If both
+feeds have one, the old feed's wins. Don't edit them during the steps.
 
-The steps stop with a message, before the live feed changes, if one feed is inside the other, the new
-one fails `verify`, or a file of yours can't be copied, as a socket or one that you can't read can't.
-Unless `feed` is a link, they also have these limits:
+The steps stop with a message, before the live feed changes, if one feed is inside the other, the
+new one fails `verify`, or a file of yours is a socket, is a device or can't be read. Unless `feed`
+is a link, they also have these limits:
 
 - **`new` has to be on the same file system,** and can't be a link. To restore a backup from another
   disk, first copy it over, as with `cp -a /mnt/backup new`.
@@ -215,14 +216,16 @@ Unless `feed` is a link, they also have these limits:
 - Nothing may be at `old` yet.
 - If `new/public` or its `shards` is a link, it has to work after a move, so make it relative.
 
-If `replace` is killed just before the swap, `feed` is unchanged, and it's the **new** feed that's at
-`old`. A repeat then changes nothing. So after a crash, see which is which before you delete either.
+If `replace` is killed just before the swap, `feed` is unchanged, and it's the **new** feed that's
+at `old`. A repeat then changes nothing. So after a crash, see which is which before you delete
+either.
 
 If `feed` is a link, `new` stays where it is, on any disk, so give the next one another name. Run
 nothing else on `new` during those steps, since that would start the old shards' grace too soon.
 
 The new feed has its own `generation`, which may be lower, and doesn't get the batches that ran
-before the lock was taken. Hold the lock while you make a backup, as in `flock feed cp -a feed copy`.
+before the lock was taken. Hold the lock while you make a backup, as in `flock feed cp -a feed
+copy`.
 
 If the old feed has lost its folders, first run `mkdir -p feed/public/shards`. If its index is
 missing or damaged, `inherit` warns, and takes its grace period to be the new feed's. Don't delete
@@ -239,6 +242,8 @@ written as the run goes, so it needs room on the disk even if it turns out too l
 
 With three million products in 20,000 shards, `set` took 0.3 s. After a change of grace period,
 `retired.json` lists every file until the longer period ends, which added 0.02 s to a small batch.
+
+Replacing that feed took 16 s and 25 MB, with 50,000 of the owner's files (1 GB) to copy as well.
 
 ## What's proved, and what isn't
 What's proved holds for every input, within the limits under "Where the proofs stop".

@@ -664,14 +664,16 @@ pub fn check_movable(live: Path, next: Path, aside: Path) {
 
 // Whether a partner who goes by this path gets the feed's index and its shards.
 fn is_served_at(path: Path, feed: Feed) -> Bool {
-  (leads_to(public_folder(path), feed.public)
-      and leads_to(shard_folder(path), feed.shards)) catch io.Error { reason: :denied, .. } {
+  // Access is denied if a link now leads out of the folder.
+  {
+    leads_to(public_folder(path), feed.public) and leads_to(shard_folder(path), feed.shards)
+  } catch io.Error { reason: :denied, .. } {
     false
-  }  // A link now leads out of the folder.
+  }
 }
 
-// It's moved aside first. If the swap left the old feed where the next one was, a run that was
-// killed and repeated would bring that back.
+// The next feed is moved aside first. If the swap left the old feed at the next one's path, a run
+// that was killed and repeated would bring the old one back.
 fn move_in(live: LockedFeed, next: LockedFeed, aside: Path) {
   origin = next.served.path
   io.rename_new(origin, aside)

@@ -86,7 +86,8 @@ for setup, arguments, usual_code in RUNS:
             ("", {stream: closed_pipe}, 141),
         ]:
             code, _, now = run_case(setup, arguments, redirection, **streams)
-            assert code == (code_if_lost if written[stream] and usual_code <= 1 else usual_code), code
+            wanted = code_if_lost if written[stream] and usual_code <= 1 else usual_code
+            assert code == wanted, code
             assert now == published
 
 begin_case("a run can't say that it has waited 10 s for the lock")

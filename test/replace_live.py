@@ -36,7 +36,7 @@ def shell(command, input=""):
 
 
 def start(command):
-    """Runs a command, and leaves it to `repeating` to see the end of one that waits for the lock."""
+    """Runs a command. If it waits for the lock, it's left for `repeating` to see it end."""
     run = subprocess.Popen(command.split(), stdin=DEVNULL, stdout=DEVNULL, stderr=DEVNULL)
     started.append(run)
     with suppress(subprocess.TimeoutExpired):

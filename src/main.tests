@@ -1709,3 +1709,50 @@ test "through a long history of settings, each index keeps its files for its own
     expect_no_leftovers(history.grace)
   })
 }
+
+// Writes a feed of z at "new", as a backup that has no retired.json.
+fn write_backup() {
+  name = "41185ee2e26511c137073f68174f9034e99fc4af9fbbcb7895acddeb49d1990d.jsonl"
+  state = "574d230dee11617c799dcd45c623620ffffd3bafe20e65ed83d8161fac04648c"
+  write_file("new/public/shards/{name}", `{"id":"z","variants":[]}` + "\n")
+  write_file(
+    "new/public/index.json",
+    `{"generation":1,"max_shard_bytes":40,"grace_seconds":0,"shards":[{"name":"`
+      + name
+      + `","first_id":"z","last_id":"z","products":1,"bytes":25}],"keep_changes":0,"state":"`
+      + state
+      + `","changes":[]}`
+      + "\n",
+  )
+}
+
+test "a feed is started, changed and replaced, and keeps its owner's file throughout"
+    with scenarios {
+  with_tool(() => {
+    write_file("feed/public/.htaccess", "Require valid-user\n")
+    write_file("taken", "mine\n")
+    write_backup()
+    expect run_command("init feed --max-shard-size 100") == CommandResult {}
+    expect send(["e", "d", "c", "b", "a"].map(id => put_bare(id))) == CommandResult {
+      stdout: "generation 1: 5 products in 2 shards (0 kept, 2 new, 0 retired)\n",
+    }
+
+    expect send([delete("a"), delete("e")]) == CommandResult {
+      stdout: "generation 2: 3 products in 1 shard (0 kept, 1 new, 2 retired)\n",
+    }
+
+    bad = send([delete("b"), `{"op":"move","id":"c"}`])
+    expect bad.exit_code == 2 and bad.stdout == "" and bad.stderr.contains("line 2")
+
+    expect run_command("replace feed --with new --save-as old")
+      == CommandResult { stdout: "generation 1: 1 product in 1 shard, all intact\n" }
+    expect read_file("feed/public/.htaccess") == "Require valid-user\n"
+    expect run_command("recover feed")
+      == CommandResult { stdout: "0 shards removed, 3 still in grace\n" }
+
+    blocked = run_command("replace feed --with old --save-as taken")
+    expect blocked.exit_code == 3 and blocked.stdout == "" and blocked.stderr.contains("already")
+    lines = ["b", "c", "d"].map(id => `{"id":"` + id + `","variants":[]}` + "\n")
+    expect run_command("cat old") == CommandResult { stdout: lines.join("") }
+  })
+}

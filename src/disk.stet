@@ -38,9 +38,16 @@ pub Problem is Shown {
 
 const ledger_file = "retired.json"
 const index_file = "index.json"
+const public_name = "public"
+const shards_name = "shards"
 
+// These have to spell the names out. A name that's put into a path counts as data, and then
+// `shards` couldn't be a link that leads out of `public`.
 fn public_folder(feed: Path) -> Path { "{feed}/public" }
 fn shard_folder(feed: Path) -> Path { "{feed}/public/shards" }
+
+expect public_folder("feed").display() == "feed/{public_name}"
+expect shard_folder("feed").display() == "feed/{public_name}/{shards_name}"
 
 // What partners see of a feed. Its folders are held open, since the path may come to lead to
 // another feed at any moment, by a move or a link.
@@ -81,8 +88,8 @@ pub fn lock(path: Path, remakes_shard_folder: Bool = false) -> LockedFeed {
       fail Problem.not_a_feed(path.display())
     }
 
-    if remakes_shard_folder and not public.exists("shards") and public.exists(index_file) {
-      public.make_folders("shards")
+    if remakes_shard_folder and not public.exists(shards_name) and public.exists(index_file) {
+      public.make_folders(shards_name)
     }
 
     shards = io.Folder.open_to_edit(shard_folder(path))

@@ -21,7 +21,7 @@ claim never uses files except [
   disk.publish,
   disk.recover,
   disk.inherit,
-  disk.inherit_own_files,
+  disk.inherit_owners_files,
   disk.swap,
 ]
 
@@ -376,16 +376,17 @@ fn take_over(feed: disk.LockedFeed, replaced: disk.Feed) {
       or disk.read_index(from) failed _
   }
 
-  own = disk.read_index(feed.served)
+  new_index = disk.read_index(feed.served)
 
   // A lost or damaged index may be the very reason that a backup is being restored.
   last_index = disk.read_index(replaced) catch disk.Problem(_) {
-    Log.line("shardfeed: the old index is lost, so its grace period is taken to be {own.grace}")
-    Index.empty(own.max_shard_bytes, own.grace)
+    grace = new_index.grace
+    Log.line("shardfeed: the old index is lost, so its grace period is taken to be {grace}")
+    Index.empty(new_index.max_shard_bytes, grace)
   }
 
   disk.inherit(feed, replaced, last_index)
-  disk.inherit_own_files(feed, replaced)
+  disk.inherit_owners_files(feed, replaced)
 }
 
 // The steps in README.md hold the lock of the feed that's replaced, until they've changed its link.
@@ -399,14 +400,14 @@ fn inherit(path: Path, replaced_path: Path) -> u8 {
 fn hand_over(path: Path, next_path: Path, aside: Path) -> u8 {
   // A feed only goes live once it has inherited from the old one, and then passed `verify`.
   claim before verify(_) {
-    disk.inherit returned _ and disk.inherit_own_files returned _
+    disk.inherit returned _ and disk.inherit_owners_files returned _
   }
 
   claim before disk.swap(live, next, _) {
     disk.lock(path) returned live
       and disk.lock(next_path) returned next
       and disk.inherit(next, live.served) returned _
-      and disk.inherit_own_files(next, live.served) returned _
+      and disk.inherit_owners_files(next, live.served) returned _
       and verify(next_path) returned 0
   }
 

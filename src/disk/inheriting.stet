@@ -57,25 +57,25 @@ fn is_same_folder(first: io.Folder, second: io.Folder) -> Bool {
   file_details.metadata_of(first).is_same_file(file_details.metadata_of(second))
 }
 
-// Copies all but the program's own files. `public` and `shards` may be links, so the folders that
-// they lead to may turn up anywhere, in either feed.
-fn copy_own_files(feed: LockedFeed, replaced: Feed, source: io.Folder, target: io.Folder) {
+// Whatever isn't the program's is the owner's. `public` and `shards` may be links, so the folders
+// that they lead to may turn up anywhere, in either feed.
+fn copy_owners_files(feed: LockedFeed, replaced: Feed, source: io.Folder, target: io.Folder) {
   copying.copy_contents(source, target, (from, to) => {
     is_top = is_same_folder(to, feed.top)
     is_public = is_same_folder(to, feed.served.public) or is_same_folder(from, replaced.public)
     is_shards = is_same_folder(to, feed.served.shards) or is_same_folder(from, replaced.shards)
     from.list_names().filter(name => {
-      is_ours = (is_top and (name == ledger_file or name == "public"))
-        or (is_public and (name == index_file or name == "shards"))
+      is_programs = (is_top and (name == ledger_file or name == public_name))
+        or (is_public and (name == index_file or name == shards_name))
         or (is_shards and is_shard_name(name))
-      not is_ours
+      not is_programs
     })
   })
 }
 
 // Copies the owner's files into a feed, from the same places in the one that it replaces.
-pub fn inherit_own_files(feed: LockedFeed, replaced: Feed) {
-  copy_own_files(feed, replaced, io.Folder.open_to_read(replaced.path), feed.top)
-  copy_own_files(feed, replaced, replaced.public, feed.served.public)
-  copy_own_files(feed, replaced, replaced.shards, feed.served.shards)
+pub fn inherit_owners_files(feed: LockedFeed, replaced: Feed) {
+  copy_owners_files(feed, replaced, io.Folder.open_to_read(replaced.path), feed.top)
+  copy_owners_files(feed, replaced, replaced.public, feed.served.public)
+  copy_owners_files(feed, replaced, replaced.shards, feed.served.shards)
 }

@@ -2,7 +2,7 @@
 import ./batch { Change, change_to, changes_ascend }
 import ./differences { is_step, line_for, tombstone }
 import ./disk
-import ./index { ChangeFile, Entry, Index, Lost, Step, are_latest_of, is_layout }
+import ./index { ChangeFile, Entry, Index, LostShards, Step, are_latest_of, is_layout }
 import ./merging { Refusal, product_after, reports, should_refuse }
 import ./product { Product, ids_ascend, product_with }
 import ./shard { describes }
@@ -59,20 +59,20 @@ pub spec fn follows(next: Index, current: Index, state: [u8], files: Files) -> B
     )
 }
 
-spec fn left_in(entry: Entry, lost: Lost, files: Files) -> [Product] {
+spec fn left_in(entry: Entry, lost: LostShards, files: Files) -> [Product] {
   if lost.has(entry) { [] } else { products_of(entry, files) }
 }
 
-pub spec fn others_are_intact(shards: [Entry], lost: Lost, files: Files) -> Bool {
+pub spec fn others_are_intact(shards: [Entry], lost: LostShards, files: Files) -> Bool {
   every shard in shards { lost.has(shard) or is_intact(shard, files) }
 }
 
 // The products that a batch builds on.
-pub spec fn survivors(shards: [Entry], lost: Lost, files: Files) -> [Product] {
+pub spec fn survivors(shards: [Entry], lost: LostShards, files: Files) -> [Product] {
   shards.flat_map(shard => left_in(shard, lost, files))
 }
 
-pub proof fn all_survive(shards: [Entry], lost: Lost, files: Files) {
+pub proof fn all_survive(shards: [Entry], lost: LostShards, files: Files) {
   require lost.is_empty()
   claim survivors(shards, lost, files) == catalog_of(shards, files)
 }
@@ -93,7 +93,7 @@ spec fn is_passed(shards: [Entry], at: Int, id: [u8]) -> Bool {
 pub spec fn is_done_before(
   at: Int,
   current: Index,
-  lost: Lost,
+  lost: LostShards,
   changes: [Change],
   files: Files,
   done: [Product],
@@ -109,7 +109,7 @@ pub spec fn is_done_before(
 pub spec fn is_recorded_before(
   at: Int,
   current: Index,
-  lost: Lost,
+  lost: LostShards,
   changes: [Change],
   files: Files,
   lines: [Product],
@@ -121,25 +121,24 @@ pub spec fn is_recorded_before(
   }
 }
 
-// The refusals have been added for those ids, and for no others.
+// `refusals` has the refusals for those ids, and for no others.
 pub spec fn is_reported_before(
   at: Int,
   current: Index,
-  lost: Lost,
+  lost: LostShards,
   changes: [Change],
   files: Files,
-  earlier: [Refusal],
-  now: [Refusal],
+  refusals: [Refusal],
 ) -> Bool {
   every id: Text {
     was = product_with(survivors(current.shards, lost, files), id)
     is_refused = should_refuse(was, change_to(changes, id), current.max_shard_bytes)
-    reports(now, id) == (reports(earlier, id) or (is_passed(current.shards, at, id) and is_refused))
+    reports(refusals, id) == (is_passed(current.shards, at, id) and is_refused)
   }
 }
 
 // A feed with no shards has one position, with no products.
-pub spec fn products_at(shards: [Entry], lost: Lost, at: Int, files: Files) -> [Product] {
+pub spec fn products_at(shards: [Entry], lost: LostShards, at: Int, files: Files) -> [Product] {
   if 0 <= at < shards.size { left_in(shards[at], lost, files) } else { [] }
 }
 
@@ -151,7 +150,7 @@ proof fn shards_ascend(shards: [Entry], limit: Int) {
 }
 
 // An index gives no product twice.
-pub proof fn catalog_ascends(shards: [Entry], lost: Lost, limit: Int, files: Files) {
+pub proof fn catalog_ascends(shards: [Entry], lost: LostShards, limit: Int, files: Files) {
   require is_layout(shards, limit) and others_are_intact(shards, lost, files)
   claim ids_ascend(survivors(shards, lost, files))
   claim every product in survivors(shards, lost, files) {
@@ -168,7 +167,7 @@ pub proof fn catalog_ascends(shards: [Entry], lost: Lost, limit: Int, files: Fil
 }
 
 // A shard has just the products whose ids it owns.
-pub proof fn shard_is_owned(shards: [Entry], lost: Lost, limit: Int, at: Int) {
+pub proof fn shard_is_owned(shards: [Entry], lost: LostShards, limit: Int, at: Int) {
   require is_layout(shards, limit) and 0 <= at < max(shards.size, 1)
   claim every files: Files {
     if others_are_intact(shards, lost, files) {

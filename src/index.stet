@@ -22,8 +22,11 @@ pub fn is_shard_name(name: Str) -> Bool {
 
 pub data Entry { name: ShardName, first_id: Text, last_id: Text, products: Size, bytes: Size }
 
-// The shards that a repair takes as holding no products. There are none in any other run.
-pub type Lost = Set<Entry>
+pub type LostShards = Set<Entry>
+
+// The files that a repair gives up on. It takes each of these shards as holding no products, and
+// drops the steps that list these change files. In any other run, nothing is lost.
+pub data Lost { shards: LostShards = Set(), change_files: Set<Text> = Set() }
 
 pub data ChangeFile { name: ShardName, bytes: Size }
 

@@ -10,7 +10,7 @@ import ./disk
 import ./index { Index, Lost, SizeLimit, State, StepLimit }
 import ./merging { Refusal }
 import ./reporting { Reporter }
-import ./rewriting { Loss }
+import ./rewriting { Loss, Rewritten }
 
 // These are the only ways that it changes a file.
 claim never uses files except [
@@ -40,10 +40,10 @@ claim before disk.publish(_, state, next) {
     next.has_catalog_of(state.index)
   } else {
     last read_batch returned changes
-      and last rewriting.rewrite(_, current, _, _, made_by, _, _) returned rewritten
+      and last rewriting.rewrite(_, current, _, made_by) returned rewritten
       and current == state.index
       and made_by == changes
-      and rewritten == next
+      and rewritten.index == next
   }
 }
 
@@ -163,7 +163,6 @@ fn switch(feed: disk.LockedFeed, state: disk.Recovered, next: Index) -> LogLine?
 data Outcome {
   summary: Text,
   losses: List<Loss>,
-  lost_changes: Set<Text>,
   refusals: List<Refusal>,
   cleanup_problem: LogLine?,
 }
@@ -173,20 +172,18 @@ fn update(path: Path, take changes: List<Change>, mode: Mode) -> Outcome {
 
   // If it succeeds, the rewritten index is the published one, and no refusal is left out.
   claim if succeeds {
-    any rewriting.rewrite(_, current, _, _, _, refusals, _) returned next {
-      result.refusals == refusals and (next == current or disk.publish(next: next) returned _)
+    any rewriting.rewrite(_, current, _, _) returned rewritten {
+      result.refusals == rewritten.refusals
+        and (rewritten.index == current or disk.publish(next: rewritten.index) returned _)
     }
   }
 
   // Only a repair gives up on any file, and then on just those that it found lost.
-  claim before rewriting.rewrite(_, current, lost, lost_changes, _, _, _) {
+  claim before rewriting.rewrite(_, current, lost, _) {
     if mode.repair {
-      last disk.find_lost(_, current.shards) returned found
-        and identical(found, lost)
-        and last disk.find_lost_changes(_, current) returned names
-        and identical(names, lost_changes)
+      last disk.find_lost(_, current) returned found and identical(found, lost)
     } else {
-      lost.is_empty() and lost_changes.is_empty()
+      lost.shards.is_empty() and lost.change_files.is_empty()
     }
   }
 
@@ -195,19 +192,10 @@ fn update(path: Path, take changes: List<Change>, mode: Mode) -> Outcome {
   if not mode.repair { disk.check_files(feed.served, disk.read_index(feed.served)) }
 
   state = disk.recover(feed)
-  lost: Lost = if mode.repair { disk.find_lost(feed.served, state.index.shards) } else { Set() }
-  lost_changes: Set<Text> = if mode.repair {
-    disk.find_lost_changes(feed.served, state.index)
-  } else {
-    Set()
-  }
-
-  var refusals = List<Refusal>(), losses = List<Loss>()
-  next =
-    rewriting.rewrite(feed, state.index, lost, lost_changes, changes, edit refusals, edit losses)
-
+  lost = if mode.repair { disk.find_lost(feed.served, state.index) } else { Lost {} }
+  Rewritten { index: next, losses, refusals } = rewriting.rewrite(feed, state.index, lost, changes)
   cleanup_problem = switch(feed, state, next)
-  Outcome { summary: summary(state.index, next), losses, lost_changes, refusals, cleanup_problem }
+  Outcome { summary: summary(state.index, next), losses, refusals, cleanup_problem }
 }
 
 fn report_missing(missing: disk.MissingFiles) -> u8 {
@@ -233,10 +221,6 @@ fn apply(feed: Path, file: Path?, mode: Mode) -> u8 {
   }
 
   for loss in outcome.losses { Log.line("shardfeed: {loss}") }
-  for name in outcome.lost_changes {
-    Log.line("shardfeed: lost {system.unquoted_line(name)}: its steps and older ones are dropped")
-  }
-
   for refusal in outcome.refusals { Log.line("shardfeed: {refusal}") }
   Console.print(outcome.summary)
   if outcome.cleanup_problem is some(problem) { return report_cleanup(problem) }

@@ -9,7 +9,7 @@ import ./catalog {
 }
 import ./differences { is_step }
 import ./disk { LockedFeed }
-import ./index { Entry, Index, Lost, SizeLimit, is_layout }
+import ./index { Entry, Index, Lost, LostShards, SizeLimit, is_layout }
 import ./merging { Refusal, adds_refusals, is_outcome }
 import ./product { Product, ids_ascend, product_with, total_bytes }
 import ./recording { Recording }
@@ -162,36 +162,64 @@ fn route(take changes: List<Change>, shards: [Entry]) -> List<List<Change>> {
   groups
 }
 
-// A lost shard, and how many products the next index has in its range of ids.
-pub data Loss { shard: Entry, put_back: Size }
+// What a repair says of a lost file. `put_back` counts the products that the next index has in the
+// shard's range of ids.
+pub type Loss = shard(Entry, put_back: Size) | change_file(name: Text)
 
 pub Loss is Shown {
   fn text(self) -> LogLine {
-    name = system.unquoted_line(@shard.name)
-    ids: LogLine = "ids {@shard.first_id} to {@shard.last_id}"
-    "lost {name}: {ids}, {@shard.products} held, {@put_back} put back"
+    match self {
+      :shard(entry, put_back) => {
+        name = system.unquoted_line(entry.name)
+        ids: LogLine = "ids {entry.first_id} to {entry.last_id}"
+        "lost {name}: {ids}, {entry.products} held, {put_back} put back"
+      }
+      :change_file(name) =>
+        "lost {system.unquoted_line(name)}: its steps and older ones are dropped"
+    }
   }
 }
 
 // A first load's step would be as large as its shards, and nobody knows what a lost shard held.
-fn has_step(current: Index, lost: Lost) -> Bool {
+fn has_step(current: Index, lost: LostShards) -> Bool {
   current.keep_changes > 0 and not current.shards.is_empty() and lost.is_empty()
 }
 
 // `changed` is this shard's part of the step, if there's to be one.
-data Revision { pieces: List<Piece>, changed: List<Product> = [] }
+data Revision { pieces: List<Piece>, changed: List<Product> = [], loss: Loss? = none }
+
+fn split_into_pieces(take products: List<Product>, limit: SizeLimit) -> List<Piece> {
+  proved require ids_ascend(products)
+  proved require every product in products { product.line.size < limit }
+  claim every piece in result {
+    (any product in old products { product.id == piece.first_id() })
+      and any product in old products { product.id == piece.last_id() }
+  }
+
+  var pieces = List<Piece>()
+  parts = sizing.split(products, limit)
+  spec all_parts = parts
+  for done, part in take parts {
+    invariant every files: Files {
+      contents_of(pieces, files) == all_parts[..done].flat_map(each => each)
+    }
+
+    pieces.push(:unwritten(part))
+  }
+
+  pieces
+}
 
 // Returns what takes the place of one shard, or of the whole feed if that has none.
 fn revise(
   feed: LockedFeed,
   current: Index,
-  lost: Lost,
+  lost: LostShards,
   at: Size,
   take changes: List<Change>,
   edit refusals: List<Refusal>,
-  edit losses: List<Loss>,
 ) -> Revision {
-  proved require changes_ascend(changes)
+  proved require at < max(current.shards.size, 1) and changes_ascend(changes)
   proved require every change in changes { owns(current.shards, at, change.id) }
   claim if succeeds {
     every piece in result.pieces { piece.fits(current.max_shard_bytes) }
@@ -238,28 +266,22 @@ fn revise(
     }
   }
 
-  shard = current.shards.get(at)
   limit = current.max_shard_bytes
-  is_lost = shard is some(listed) and lost.has(listed)
-  if shard is some(entry) and not is_lost and changes.is_empty() {
-    return Revision { pieces: [:kept(entry)] }
+  entry = current.shards.get(at) else {
+    loaded = merging.apply([], changes, limit, edit refusals)
+    return Revision { pieces: split_into_pieces(loaded, limit) }
   }
 
-  products: List<Product> = if shard is some(entry) and not is_lost {
-    disk.read_shard(feed.served, entry)
-  } else {
-    []
+  if lost.has(entry) {
+    resent = merging.apply([], changes, limit, edit refusals)
+    put_back = resent.count(product => entry.first_id <= product.id <= entry.last_id)
+    return Revision { pieces: split_into_pieces(resent, limit), loss: :shard(entry, put_back) }
   }
 
+  if changes.is_empty() { return Revision { pieces: [:kept(entry)] } }
+  products = disk.read_shard(feed.served, entry)
   merged = merging.apply(products, changes, limit, edit refusals)
-  if shard is some(entry) and not is_lost and merged == products {
-    return Revision { pieces: [:kept(entry)] }
-  }
-
-  if shard is some(entry) and is_lost {
-    put_back = merged.count(product => entry.first_id <= product.id <= entry.last_id)
-    losses.push(Loss { shard: entry, put_back })
-  }
+  if merged == products { return Revision { pieces: [:kept(entry)] } }
 
   prove every product in products { owns(current.shards, at, product.id) }
   prove every product in merged { owns(current.shards, at, product.id) }
@@ -269,82 +291,80 @@ fn revise(
     []
   }
 
-  var pieces = List<Piece>()
-  parts = sizing.split(merged, limit)
-  spec all_parts = parts
-  for done, part in take parts {
-    invariant every files: Files {
-      contents_of(pieces, files) == all_parts[..done].flat_map(each => each)
-    }
-
-    pieces.push(:unwritten(part))
+  prove every line in changed {
+    product_with(products, line.id) is not none or product_with(merged, line.id) is not none
   }
 
-  Revision { pieces, changed }
+  Revision { pieces: split_into_pieces(merged, limit), changed }
 }
+
+pub data Rewritten { index: Index, losses: List<Loss>, refusals: List<Refusal> }
 
 // Writes the shards that the changes call for, and returns an index of them, not yet published.
 pub fn rewrite(
   feed: LockedFeed,
   current: Index,
   lost: Lost,
-  lost_changes: Set<Text>,
   take changes: List<Change>,
-  edit refusals: List<Refusal>,
-  edit losses: List<Loss>,
-) -> Index {
+) -> Rewritten {
   proved require changes_ascend(changes)
 
   // A batch can't raise the size limit, or cut the grace period.
   claim if succeeds {
-    result.max_shard_bytes == current.max_shard_bytes and result.grace == current.grace
+    result.index.max_shard_bytes == current.max_shard_bytes and result.index.grace == current.grace
   }
 
-  claim if succeeds { result.keep_changes == current.keep_changes }
+  claim if succeeds { result.index.keep_changes == current.keep_changes }
 
   // It names no shard that isn't there.
   claim if succeeds {
-    every shard in result.shards {
-      (current.shards.has(shard) and not lost.has(shard)) or was_written(shard)
+    every shard in result.index.shards {
+      (current.shards.has(shard) and not lost.shards.has(shard)) or was_written(shard)
     }
   }
 
   // The new index is intact, whichever shards were lost, and gives no product twice.
   claim every files: Files {
-    if succeeds and agrees_with_disk(files) and others_are_intact(current.shards, lost, files) {
-      are_intact(result.shards, files) and ids_ascend(catalog_of(result.shards, files))
+    if succeeds
+        and agrees_with_disk(files)
+        and others_are_intact(current.shards, lost.shards, files) {
+      are_intact(result.index.shards, files) and ids_ascend(catalog_of(result.index.shards, files))
     }
   } by {
-    if succeeds and are_intact(result.shards, files) {
-      all_survive(result.shards, Set(), files)
-      catalog_ascends(result.shards, Set(), current.max_shard_bytes, files)
+    if succeeds and are_intact(result.index.shards, files) {
+      all_survive(result.index.shards, Set(), files)
+      catalog_ascends(result.index.shards, Set(), current.max_shard_bytes, files)
     }
   }
 
   // It keeps every untouched product, makes every change that it should, and reports the others.
   claim every files: Files {
-    was = survivors(current.shards, lost, files)
-    if succeeds and agrees_with_disk(files) and others_are_intact(current.shards, lost, files) {
-      is_outcome(catalog_of(result.shards, files), was, old changes, current.max_shard_bytes)
-        and adds_refusals(refusals, old refusals, was, old changes, current.max_shard_bytes)
+    was = survivors(current.shards, lost.shards, files)
+    if succeeds
+        and agrees_with_disk(files)
+        and others_are_intact(current.shards, lost.shards, files) {
+      is_outcome(catalog_of(result.index.shards, files), was, old changes, current.max_shard_bytes)
+        and adds_refusals(result.refusals, [], was, old changes, current.max_shard_bytes)
     }
   }
 
   // Its steps are the latest of those that were listed, and then one with just what's different.
   claim every files: Files {
-    if succeeds and agrees_with_disk(files) and others_are_intact(current.shards, lost, files) {
-      follows(result, current, current.state(), files)
+    if succeeds
+        and agrees_with_disk(files)
+        and others_are_intact(current.shards, lost.shards, files) {
+      follows(result.index, current, current.state(), files)
     }
   }
 
   // Nobody knows what a lost shard held, so no step may lead past it.
-  claim if succeeds and not lost.is_empty() and result.shards != current.shards {
-    result.steps.is_empty()
+  claim if succeeds and not lost.shards.is_empty() and result.index.shards != current.shards {
+    result.index.steps.is_empty()
   }
 
   // Each change file was listed already, or is within the limit.
   claim if succeeds {
-    every step in result.steps {
+    every step in result.index.steps {
       every file in step.files {
         current.steps.has(step) or file.bytes <= current.max_shard_bytes
       }
@@ -353,6 +373,7 @@ pub fn rewrite(
 
   limit = current.max_shard_bytes
   var draft = Draft {}, recording = Recording.new(limit)
+  var losses = List<Loss>(), refusals = List<Refusal>()
   groups = route(changes, current.shards)
   spec routed = groups
   for at, group in take groups {
@@ -365,31 +386,32 @@ pub fn rewrite(
 
     invariant every entry: Entry {
       if draft.lists(entry) {
-        (current.shards.has(entry) and not lost.has(entry)) or was_written(entry)
+        (current.shards.has(entry) and not lost.shards.has(entry)) or was_written(entry)
       }
     }
 
     invariant every files: Files {
-      if agrees_with_disk(files) and others_are_intact(current.shards, lost, files) {
-        is_done_before(at, current, lost, old changes, files, draft.products(files))
-          and is_reported_before(at, current, lost, old changes, files, old refusals, refusals)
+      if agrees_with_disk(files) and others_are_intact(current.shards, lost.shards, files) {
+        is_done_before(at, current, lost.shards, old changes, files, draft.products(files))
+          and is_reported_before(at, current, lost.shards, old changes, files, refusals)
       }
     }
 
     invariant every files: Files {
       if agrees_with_disk(files)
-          and others_are_intact(current.shards, lost, files)
-          and has_step(current, lost)
+          and others_are_intact(current.shards, lost.shards, files)
+          and has_step(current, lost.shards)
           and recording.all_fit {
-        is_recorded_before(at, current, lost, old changes, files, recording.lines(files))
+        is_recorded_before(at, current, lost.shards, old changes, files, recording.lines(files))
       }
     }
 
     proof group_is_owned(current.shards, limit, routed, old changes, at)
-    proof shard_is_owned(current.shards, lost, limit, at)
+    proof shard_is_owned(current.shards, lost.shards, limit, at)
 
-    Revision { pieces, changed } =
-      revise(feed, current, lost, at, group, edit refusals, edit losses)
+    Revision { pieces, changed, loss } =
+      revise(feed, current, lost.shards, at, group, edit refusals)
+    if take loss is some(found) { losses.push(found) }
     spec (recorded, lines) = (recording, changed)
     recording.add(feed, changed)
     prove every files: Files {
@@ -403,7 +425,7 @@ pub fn rewrite(
     for done, piece in take pieces {
       invariant every entry: Entry {
         if draft.lists(entry) {
-          (current.shards.has(entry) and not lost.has(entry)) or was_written(entry)
+          (current.shards.has(entry) and not lost.shards.has(entry)) or was_written(entry)
         }
       }
 
@@ -432,6 +454,8 @@ pub fn rewrite(
 
   // Without this step, the proof takes a long search.
   prove is_layout(draft.written, limit) by { cases whole.last }
-  change_files = if has_step(current, lost) { recording.finish(feed) } else { none }
-  current.without_changes(lost_changes).followed_by(draft.written, change_files)
+  change_files = if has_step(current, lost.shards) { recording.finish(feed) } else { none }
+  next = current.without_changes(lost.change_files).followed_by(draft.written, change_files)
+  for name in lost.change_files { losses.push(:change_file(name)) }
+  Rewritten { index: next, losses, refusals }
 }

@@ -11,13 +11,11 @@ fn put(id: Str, bytes: Int) -> Change {
 
 fn delete(id: Str) -> Change { Change { id, action: :delete } }
 
-fn Index.repaired(self, lost: Lost, take changes: List<Change>) -> (Index, List<Loss>) {
-  var refusals = List<Refusal>(), losses = List<Loss>()
-  next = rewrite(disk.lock("feed"), self, lost, Set(), changes, edit refusals, edit losses)
-  (next, losses)
+fn Index.repaired(self, shards: LostShards, take changes: List<Change>) -> Rewritten {
+  rewrite(disk.lock("feed"), self, Lost { shards }, changes)
 }
 
-fn Index.after(self, take changes: List<Change>) -> Index { @repaired(Set(), changes).0 }
+fn Index.after(self, take changes: List<Change>) -> Index { @repaired(Set(), changes).index }
 
 // The ids in each shard's file, as in "ab cd".
 fn Index.layout(self) -> Text {
@@ -85,19 +83,19 @@ test "a lost shard holds nothing, and only what's in its range counts as put bac
     ("e g i", "bde gi jl", 1),
     ("f g h i", "bd fg hi jl", 3),
   )
-  (next, losses) = start.repaired(Set.of([start.shards[1]]), ids.words().map(id => put(id, 30)))
-  expect next.layout() == layout
-  expect losses == [Loss { shard: start.shards[1], put_back }]
+  repaired = start.repaired(Set.of([start.shards[1]]), ids.words().map(id => put(id, 30)))
+  expect repaired.index.layout() == layout
+  expect repaired.losses == [Loss.shard(start.shards[1], put_back)]
 }
 
 test "what's put back doesn't disturb a neighbor that has room for it" {
   start = three_shards()
-  expect start.repaired(Set.of([start.shards[1]]), [put("f", 30)]).0.layout() == "bd f jl"
+  expect start.repaired(Set.of([start.shards[1]]), [put("f", 30)]).index.layout() == "bd f jl"
 }
 
 test "small shards are joined when the one between them is lost" {
   apart = three_shards().after([delete("b"), delete("l")])
-  expect apart.repaired(Set.of([apart.shards[1]]), []).0.layout() == "dj"
+  expect apart.repaired(Set.of([apart.shards[1]]), []).index.layout() == "dj"
 }
 
 test "no step is listed if a tombstone can't fit in a change file" {

@@ -42,7 +42,7 @@ pub fn check_files(feed: Feed, listing: Index) {
   if not files.is_empty() { fail MissingFiles { files } }
 }
 
-fn is_lost(feed: Feed, entry: Entry) -> Bool {
+fn is_shard_lost(feed: Feed, entry: Entry) -> Bool {
   // A shard that can't be read for any other reason isn't lost.
   claim if succeeds and result {
     io.Folder.read(feed.shards, entry.name) failed io.Error { reason: :missing, .. }
@@ -65,28 +65,6 @@ fn is_lost(feed: Feed, entry: Entry) -> Bool {
   contents = read_bounded(feed, entry.name, entry.bytes) else return true
   _ = products_in(contents, entry) catch _ { return true }
   false
-}
-
-// Reads every shard, and returns those that are missing or damaged.
-pub fn find_lost(feed: Feed, shards: [Entry]) -> Lost {
-  claim if succeeds {
-    every shard in shards {
-      if result.has(shard) {
-        is_lost(entry: shard) returned true
-      } else {
-        is_lost(entry: shard) returned false
-      }
-    }
-  }
-
-  var lost: Lost = Set()
-  for shard in shards {
-    invariant every entry: Entry { not lost.has(entry) or is_lost(entry: entry) returned true }
-
-    if is_lost(feed, shard) { lost.add(shard) }
-  }
-
-  lost
 }
 
 fn is_change_file_lost(feed: Feed, file: ChangeFile) -> Bool {
@@ -112,24 +90,42 @@ fn is_change_file_lost(feed: Feed, file: ChangeFile) -> Bool {
   false
 }
 
-// Reads every change file, and returns the names of those that are missing or damaged.
-pub fn find_lost_changes(feed: Feed, current: Index) -> Set<Text> {
+// Reads every file of an index, and returns those that are missing or damaged.
+pub fn find_lost(feed: Feed, current: Index) -> Lost {
   claim if succeeds {
-    every file in current.change_files() {
-      result.has(file.name) or is_change_file_lost(file: file) returned false
+    every shard in current.shards {
+      if result.shards.has(shard) {
+        is_shard_lost(entry: shard) returned true
+      } else {
+        is_shard_lost(entry: shard) returned false
+      }
     }
   }
 
   claim if succeeds {
-    every name in result {
+    every file in current.change_files() {
+      result.change_files.has(file.name) or is_change_file_lost(file: file) returned false
+    }
+  }
+
+  claim if succeeds {
+    every name in result.change_files {
       any is_change_file_lost(_, file) returned true { file.name == name }
     }
   }
 
-  var lost = Set<Text>()
-  for file in current.change_files() {
-    if is_change_file_lost(feed, file) { lost.add(file.name) }
+  var shards = Set<Entry>(), change_files = Set<Text>()
+  for shard in current.shards {
+    invariant every entry: Entry {
+      not shards.has(entry) or is_shard_lost(entry: entry) returned true
+    }
+
+    if is_shard_lost(feed, shard) { shards.add(shard) }
   }
 
-  lost
+  for file in current.change_files() {
+    if is_change_file_lost(feed, file) { change_files.add(file.name) }
+  }
+
+  Lost { shards, change_files }
 }

@@ -7,10 +7,10 @@ import system
 import ./batch { Batch, Change, changes_ascend }
 import ./catalog { was_written }
 import ./disk
-import ./index { Index, Lost, SizeLimit, State, StepLimit }
-import ./merging { Refusal }
+import ./index { Index, SizeLimit, State, StepLimit }
+import ./publishing { Outcome, Turnover }
 import ./reporting { Reporter }
-import ./rewriting { Loss, Rewritten }
+import ./rewriting
 
 // These are the only ways that it changes a file.
 claim never uses files except [
@@ -30,26 +30,26 @@ claim never uses files except [
 claim before disk.lock(_, _) { disk.read_index never called }
 
 // A switch starts from the index and the ledger that the latest recovery left.
-claim before disk.publish(_, state, _) {
-  last disk.recover returned recovered and identical(state, recovered)
+claim before disk.publish(_, recovered, _) {
+  last disk.recover returned latest and identical(recovered, latest)
 }
 
 // What's published is that index, rewritten by the batch that was read. `set` reads none.
-claim before disk.publish(_, state, next) {
+claim before disk.publish(_, recovered, next) {
   if read_batch never called {
-    next.has_catalog_of(state.index)
+    next.has_catalog_of(recovered.index)
   } else {
     last read_batch returned changes
       and last rewriting.rewrite(_, current, _, made_by) returned rewritten
-      and current == state.index
+      and current == recovered.index
       and made_by == changes
       and rewritten.index == next
   }
 }
 
 // Each of its shards was in the old index, or has been saved and not been swept away since.
-claim before disk.publish(_, state, next) {
-  (every shard in next.shards { state.index.shards.has(shard) or was_written(shard) })
+claim before disk.publish(_, recovered, next) {
+  (every shard in next.shards { recovered.index.shards.has(shard) or was_written(shard) })
     and after disk.write_shard(_, _) returned _ { disk.recover never called }
 }
 
@@ -142,60 +142,9 @@ fn describe(current: Index) -> Text {
   "generation {current.generation}: {products} in {shards}"
 }
 
-fn summary(was: Index, now: Index) -> Text {
-  earlier = Set.of(was.shards.map(shard => shard.name[..]))
-  kept = now.shards.count(shard => earlier.has(shard.name))
-  turnover = "{kept} kept, {now.shards.size - kept} new, {was.shards.size - kept} retired"
-  "{describe(now)} ({turnover})"
-}
-
-// Publishes an index, unless it's the current one. Returns what went wrong in cleaning up
-// afterward.
-fn switch(feed: disk.LockedFeed, state: disk.Recovered, next: Index) -> LogLine? {
-  if next == state.index { return none }
-  disk.check_files(feed.served, next)  // One may have been lost since the run began.
-  disk.publish(feed, state, next)
-  _ = disk.recover(feed) catch e { return "{e}" }
-  none
-}
-
-// What became of a batch that was published.
-data Outcome {
-  summary: Text,
-  losses: List<Loss>,
-  refusals: List<Refusal>,
-  cleanup_problem: LogLine?,
-}
-
-fn update(path: Path, take changes: List<Change>, mode: Mode) -> Outcome {
-  proved require changes_ascend(changes)
-
-  // If it succeeds, the rewritten index is the published one, and no refusal is left out.
-  claim if succeeds {
-    any rewriting.rewrite(_, current, _, _) returned rewritten {
-      result.refusals == rewritten.refusals
-        and (rewritten.index == current or disk.publish(next: rewritten.index) returned _)
-    }
-  }
-
-  // Only a repair gives up on any file, and then on just those that it found lost.
-  claim before rewriting.rewrite(_, current, lost, _) {
-    if mode.repair {
-      last disk.find_lost(_, current) returned found and identical(found, lost)
-    } else {
-      lost.shards.is_empty() and lost.change_files.is_empty()
-    }
-  }
-
-  // Shards that went with their whole folder are lost like any others.
-  feed = disk.lock(path, remakes_shard_folder: true)
-  if not mode.repair { disk.check_files(feed.served, disk.read_index(feed.served)) }
-
-  state = disk.recover(feed)
-  lost = if mode.repair { disk.find_lost(feed.served, state.index) } else { Lost {} }
-  Rewritten { index: next, losses, refusals } = rewriting.rewrite(feed, state.index, lost, changes)
-  cleanup_problem = switch(feed, state, next)
-  Outcome { summary: summary(state.index, next), losses, refusals, cleanup_problem }
+fn summary(outcome: Outcome) -> Text {
+  Turnover { kept, added, retired } = outcome.turnover
+  "{describe(outcome.published.index)} ({kept} kept, {added} new, {retired} retired)"
 }
 
 fn report_missing(missing: disk.MissingFiles) -> u8 {
@@ -213,76 +162,34 @@ fn report_cleanup(problem: LogLine) -> u8 {
 
 // It reads and prints without the lock, so that a slow pipe doesn't hold up other runs.
 fn apply(feed: Path, file: Path?, mode: Mode) -> u8 {
-  claim if succeeds and result == 0 { last update returned outcome and outcome.refusals.is_empty() }
-
-  changes = read_batch(file) catch e { return io.report(exit_bad_input, "shardfeed: {e}") }
-  outcome = update(feed, changes, mode) catch disk.MissingFiles(missing) {
-    return report_missing(missing)
+  claim if succeeds and result == 0 {
+    last publishing.apply_batch returned outcome and outcome.refusals.is_empty()
   }
 
+  changes = read_batch(file) catch e { return io.report(exit_bad_input, "shardfeed: {e}") }
+  outcome = publishing.apply_batch(feed, changes, mode.repair)
   for loss in outcome.losses { Log.line("shardfeed: {loss}") }
   for refusal in outcome.refusals { Log.line("shardfeed: {refusal}") }
-  Console.print(outcome.summary)
-  if outcome.cleanup_problem is some(problem) { return report_cleanup(problem) }
+  Console.print(summary(outcome))
+  if outcome.published.cleanup_problem is some(problem) { return report_cleanup(problem) }
   if outcome.refusals.is_empty() { 0 } else { exit_refused }
 }
 
-spec fn Adjustment.is_met(self, was: Index, now: Index) -> Bool {
-  now.has_catalog_of(was)
-    and now.grace == (@grace else was.grace)
-    and now.keep_changes == (@keep_changes else was.keep_changes)
-}
-
-// Returns the index now in force, and what went wrong in cleaning up after its switch.
-fn adjust(path: Path, wanted: Adjustment) -> (Index, LogLine?) {
-  // Both settings go out in one switch, and one that's left out stays as it was.
-  claim disk.publish.calls.size <= 1
-  claim before disk.publish(_, state, next) { wanted.is_met(state.index, next) }
-  claim if succeeds {
-    any disk.recover returned state {
-      wanted.is_met(state.index, result.0)
-        and (result.0 == state.index or disk.publish(next: result.0) returned _)
-    }
-  }
-
-  // It drops no more steps than it has to.
-  claim before disk.publish(_, state, next) {
-    next.steps.size == min(state.index.steps.size, next.keep_changes)
-  }
-
-  // If nothing differs, the index is left alone.
-  claim before disk.publish(_, state, next) {
-    next.grace != state.index.grace or next.keep_changes != state.index.keep_changes
-  }
-
-  feed = disk.lock(path, remakes_shard_folder: true)
-  disk.check_files(feed.served, disk.read_index(feed.served))
-
-  // What a crashed run retired has to get the period that was in force then.
-  state = disk.recover(feed)
-  was = state.index
-  next = was.with_settings(wanted.grace else was.grace, wanted.keep_changes else was.keep_changes)
-  cleanup_problem = switch(feed, state, next)
-  (next, cleanup_problem)
-}
-
 fn set(feed: Path, wanted: Adjustment) -> u8 {
-  (current, cleanup_problem) = adjust(feed, wanted) catch disk.MissingFiles(missing) {
-    return report_missing(missing)
-  }
-
-  Console.print("grace_seconds {json.encode(current.grace)}, keep_changes {current.keep_changes}")
-  if cleanup_problem is some(problem) { report_cleanup(problem) } else { 0 }
+  published = publishing.set_settings(feed, wanted.grace, wanted.keep_changes)
+  now = published.index
+  Console.print("grace_seconds {json.encode(now.grace)}, keep_changes {now.keep_changes}")
+  if published.cleanup_problem is some(problem) { report_cleanup(problem) } else { 0 }
 }
 
 fn recover(feed: Path) -> u8 {
   locked = disk.lock(feed)
-  state = disk.recover(locked)
+  recovered = disk.recover(locked)
   _ = take locked
 
-  removed = state.removed.with_noun("shard", "shards")
-  live = state.index.names()
-  in_grace = state.ledger.grace_left.count((name, _) => not live.has(name))
+  removed = recovered.removed.with_noun("shard", "shards")
+  live = recovered.index.names()
+  in_grace = recovered.ledger.grace_left.count((name, _) => not live.has(name))
   Console.print("{removed} removed, {in_grace} still in grace")
   0
 }
@@ -423,7 +330,12 @@ fn run(command: Command) -> u8 {
 
 fn read_and_run() -> u8 {
   options = cli.read<Options>("shardfeed") catch e { return cli.report(e) }
-  run(options.command) catch e { io.report(exit_failed, "shardfeed: {e}") }
+  run(options.command) catch e {
+    match e {
+      disk.MissingFiles(missing) => report_missing(missing)
+      else => io.report(exit_failed, "shardfeed: {e}")
+    }
+  }
 }
 
 fn main() -> u8 {
@@ -431,7 +343,7 @@ fn main() -> u8 {
   claim disk.lock.calls.size <= 2
   claim disk.lock.calls.size <= 1 or hand_over called
   claim if result == 0 {
-    every update returned outcome { outcome.refusals.is_empty() }
+    every publishing.apply_batch returned outcome { outcome.refusals.is_empty() }
   }
 
   var reporter = Reporter.new()

@@ -19,7 +19,7 @@ pub type Recovered {
 
 // Switches partners to the next index, by one rename. The caller has to call `recover` afterward,
 // to start the grace period.
-pub fn publish(feed: LockedFeed, state: Recovered, next: Index) {
+pub fn publish(feed: LockedFeed, recovered: Recovered, next: Index) {
   claim before save_index(_, published) { published == next }
   claim if succeeds { save_index returned _ }
   claim never uses files except [io.Folder.sync, save_ledger, save_index]
@@ -27,17 +27,18 @@ pub fn publish(feed: LockedFeed, state: Recovered, next: Index) {
   // The ledger is saved first, or a crash would make the shards of one of the two indexes look as
   // if never published.
   claim before save_index(_, _) {
-    last save_ledger(_, saved) returned _ and saved.covers(state.index, next)
+    last save_ledger(_, saved) returned _ and saved.covers(recovered.index, next)
   }
 
   // The grace periods of earlier switches go on as they were.
   claim before save_ledger(_, saved) {
-    identical(saved.grace_left, state.ledger.grace_left)
-      and (next.grace != state.index.grace or identical(saved.promised, state.ledger.promised))
-      and saved.as_of == state.ledger.as_of
-      and (every name in state.ledger.switching { saved.switching.has(name) })
+    identical(saved.grace_left, recovered.ledger.grace_left)
+      and (next.grace != recovered.index.grace
+        or identical(saved.promised, recovered.ledger.promised))
+      and saved.as_of == recovered.ledger.as_of
+      and (every name in recovered.ledger.switching { saved.switching.has(name) })
       and every name: Text {
-        period_of(saved.promised, name) >= period_of(state.ledger.promised, name)
+        period_of(saved.promised, name) >= period_of(recovered.ledger.promised, name)
       }
   }
 
@@ -46,7 +47,7 @@ pub fn publish(feed: LockedFeed, state: Recovered, next: Index) {
 
   // A shard that was found there may be from a run that was killed.
   feed.served.shards.sync()
-  save_ledger(feed, state.ledger.before_switch(state.index, next))
+  save_ledger(feed, recovered.ledger.before_switch(recovered.index, next))
   save_index(feed, next)
 }
 

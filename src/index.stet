@@ -82,6 +82,11 @@ pub fn Index.empty(
 
 pub fn Index.state(self) -> State { state_of(@shards) }
 
+pub fn Index.description(self) -> Text {
+  products = @shards.sum(shard => shard.products).with_noun("product", "products")
+  "generation {@generation}: {products} in {@shards.size.with_noun("shard", "shards")}"
+}
+
 // Its shards are those that it was published with, or else it's too old to say.
 pub spec fn Index.has_right_state(self) -> Bool { @saved_state is none or @saved_state == @state() }
 

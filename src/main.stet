@@ -9,8 +9,10 @@ import ./catalog { was_written }
 import ./disk
 import ./index { Index, SizeLimit, State, StepLimit }
 import ./publishing { Outcome, Turnover }
+import ./replacing
 import ./reporting { Reporter }
 import ./rewriting
+import ./verifying
 
 // These are the only ways that it changes a file.
 claim never uses files except [
@@ -136,15 +138,9 @@ fn read_batch(file: Path?) -> List<Change> {
   batch.into_changes()
 }
 
-fn describe(current: Index) -> Text {
-  products = current.shards.sum(shard => shard.products).with_noun("product", "products")
-  shards = current.shards.size.with_noun("shard", "shards")
-  "generation {current.generation}: {products} in {shards}"
-}
-
 fn summary(outcome: Outcome) -> Text {
   Turnover { kept, added, retired } = outcome.turnover
-  "{describe(outcome.published.index)} ({kept} kept, {added} new, {retired} retired)"
+  "{outcome.published.index.description()} ({kept} kept, {added} new, {retired} retired)"
 }
 
 fn report_missing(missing: disk.MissingFiles) -> u8 {
@@ -230,87 +226,21 @@ fn print_changes(path: Path, state: State) -> u8 {
   0
 }
 
-// It reports every bad file, and not just the first.
-fn verify(path: Path) -> u8 {
-  claim never uses files except [files.read]
+fn verify(feed: Path) -> u8 {
+  claim if succeeds { (result == 0) == (verifying.verify(feed) returned true) }
 
-  // It passes a feed exactly if every file of its index reads back intact.
-  claim if succeeds and result == 0 {
-    last disk.read_index returned current
-      and every shard in current.shards { disk.read_shard(entry: shard) returned _ }
-      and every file in current.change_files() { disk.read_changes(file: file) returned _ }
-  }
-
-  claim if succeeds and result != 0 { disk.read_shard failed _ or disk.read_changes failed _ }
-
-  feed = disk.open(path)
-  current = disk.read_index(feed)
-  var problems = Map<Text, LogLine>()  // These are by name, since a shard may be a change file too.
-  for entry in current.shards {
-    _ = disk.read_shard(feed, entry) catch e { problems[entry.name] = "{e}" }
-  }
-
-  for file in current.change_files() {
-    _ = disk.read_changes(feed, file) catch e { problems[file.name] = "{e}" }
-  }
-
-  for _, problem in problems { Log.line("shardfeed: {problem}") }
-  if not problems.is_empty() { return exit_failed }
-  Console.print("{describe(current)}, all intact")
-  0
+  if verifying.verify(feed) { 0 } else { exit_failed }
 }
 
-fn take_over(feed: disk.LockedFeed, replaced: disk.Feed) {
-  // It goes by the old feed's own index, if that can be read.
-  claim before disk.inherit(_, from, promised) {
-    (last disk.read_index(from) returned found and found == promised)
-      or disk.read_index(from) failed _
-  }
-
-  new_index = disk.read_index(feed.served)
-
-  // A lost or damaged index may be the very reason that a backup is being restored.
-  last_index = disk.read_index(replaced) catch disk.Problem(_) {
-    grace = new_index.grace
-    Log.line("shardfeed: the old index is lost, so its grace period is taken to be {grace}")
-    Index.empty(new_index.max_shard_bytes, grace)
-  }
-
-  disk.inherit(feed, replaced, last_index)
-  disk.inherit_owners_files(feed, replaced)
-}
-
-// The steps in README.md hold the lock of the feed that's replaced, until they've changed its link.
-fn inherit(path: Path, replaced_path: Path) -> u8 {
-  disk.check_apart(path, replaced_path)
-  replaced = disk.open(replaced_path)
-  take_over(disk.lock(path), replaced)
-  0
-}
-
-fn hand_over(path: Path, next_path: Path, aside: Path) -> u8 {
-  // A feed only goes live once it has inherited from the old one, and then passed `verify`.
-  claim before verify(_) {
-    disk.inherit returned _ and disk.inherit_owners_files returned _
-  }
-
-  claim before disk.swap(live, next, _) {
-    disk.lock(path) returned live
-      and disk.lock(next_path) returned next
-      and disk.inherit(next, live.served) returned _
-      and disk.inherit_owners_files(next, live.served) returned _
-      and verify(next_path) returned 0
-  }
-
+fn replace_feed(feed: Path, wanted: Handover) -> u8 {
   claim if succeeds and result == 0 { disk.swap returned _ }
 
-  disk.check_apart(path, next_path)  // Or it would wait for its own lock.
-  live = disk.lock(path)
-  next = disk.lock(next_path)
-  disk.check_movable(path, next_path, aside)
-  take_over(next, live.served)
-  if verify(next_path) != 0 { return exit_failed }
-  disk.swap(live, next, aside)
+  is_replaced = replacing.replace_feed(feed, wanted.next.path(), wanted.aside.path())
+  if is_replaced { 0 } else { exit_failed }
+}
+
+fn inherit(feed: Path, replaced: Path) -> u8 {
+  replacing.inherit(feed, replaced)
   0
 }
 
@@ -323,7 +253,7 @@ fn run(command: Command) -> u8 {
     :cat(feed) => cat(feed.path())
     :changes(feed, state) => print_changes(feed.path(), state)
     :verify(feed) => verify(feed.path())
-    :replace(feed, wanted) => hand_over(feed.path(), wanted.next.path(), wanted.aside.path())
+    :replace(feed, wanted) => replace_feed(feed.path(), wanted)
     :inherit(feed, replaced) => inherit(feed.path(), replaced.path())
   }
 }
@@ -341,7 +271,7 @@ fn read_and_run() -> u8 {
 fn main() -> u8 {
   // It takes the lock once, except that a replacement takes one for each of its feeds.
   claim disk.lock.calls.size <= 2
-  claim disk.lock.calls.size <= 1 or hand_over called
+  claim disk.lock.calls.size <= 1 or replacing.replace_feed called
   claim if result == 0 {
     every publishing.apply_batch returned outcome { outcome.refusals.is_empty() }
   }

@@ -375,7 +375,7 @@ fn prepare_replacement() {
   expect run_command("apply new -", input: put("z", 500)).exit_code == 0
 }
 
-fn replace_feed() {
+fn move_new_feed_in() {
   main_host().run_function(() => {
     io.rename("feed", "old")
     io.rename("new", "feed")
@@ -390,7 +390,7 @@ test "a batch doesn't damage a feed that takes the place of its own" with scenar
       60,
       1m,
       () => run_command("apply feed batch"),
-      _ => { replace_feed() },
+      _ => { move_new_feed_in() },
     )
 
     expect fetch_catalog(fetch_index()).keys() == ["z"]
@@ -402,7 +402,7 @@ type Replacement = moved | linked | public_moved
 // Afterward, the first feed is at "old", and "feed" leads to the new one.
 fn replace_feed_by(way: Replacement) {
   match way {
-    :moved => replace_feed()
+    :moved => move_new_feed_in()
     :linked => main_host().run_function(() => {
       io.remove("feed")
       file_details.make_symlink("new", "feed")
@@ -460,7 +460,7 @@ fn expect_minute_is_kept(indexes: [partner.Published]) {
   expect run_command("init new --grace 1s").exit_code == 0
   expect run_command("inherit new feed") == CommandResult {}
   wait(5m)  // The old index is served until the move, however long that takes.
-  replace_feed()
+  move_new_feed_in()
   for delay in [0s, 59s] {
     wait(delay)
     expect run_command("recover feed").exit_code == 0
@@ -492,7 +492,7 @@ test "a feed that has lost its index can be replaced, and its shards get the new
       stderr: "shardfeed: the old index is lost, so its grace period is taken to be 3600s\n",
     }
 
-    replace_feed()
+    move_new_feed_in()
     for delay in [0s, 59m] {
       wait(delay)
       expect run_command("recover feed").stdout == "0 shards removed, 2 still in grace\n"
@@ -1468,7 +1468,7 @@ test "a restored backup brings back its own steps, and keeps the files of the la
     last = fetch_index()
     write_file("new/public/shards/{last.changes[0].files[0].name}", "junk")
     expect run_command("inherit new feed") == CommandResult {}
-    replace_feed()
+    move_new_feed_in()
     expect send([put("d", 50)]).exit_code == 0
     wait(59s)
     expect run_command("recover feed").exit_code == 0

@@ -146,9 +146,9 @@ test "after each batch, a partner reads what a plain map holds" (batches: [List<
     with scenarios {
   with_feed(() => {
     var plain = Model.new()
-    for steps in batches {
+    for edits in batches {
       (earlier, was) = (fetch_index(), plain.catalog())
-      sent = plain.apply(steps)
+      sent = plain.apply(edits)
       outcome = send(sent.lines)
       expect outcome.exit_code == if sent.refused.is_empty() { 0 } else { 1 }
       expect outcome.stderr.lines().size == sent.refused.size
@@ -942,7 +942,7 @@ test "whatever fails, a repair keeps the intact shards' products and can be repe
 test "after a repair, a partner reads what a plain map holds without the lost products" (
   sizes: [model.SomeSize; 13],
   fates: [Fate?; 13],
-  steps: List<(Id, Edit)>,
+  edits: List<(Id, Edit)>,
 ) with scenarios {
   with_feed(() => {
     var plain = Model.new()
@@ -958,7 +958,7 @@ test "after a repair, a partner reads what a plain map holds without the lost pr
       lost.push(shard)
     }
 
-    sent = plain.apply(steps)
+    sent = plain.apply(edits)
     outcome = repair(sent.lines)
     expect outcome.exit_code == if sent.refused.is_empty() { 0 } else { 1 }
     expect run_command("verify feed").exit_code == 0
@@ -1592,7 +1592,8 @@ test "a shorter period doesn't cut the one that a partner was promised" with sce
   })
 }
 
-type Move = apply(history.Id, history.Form) | set(quarter_hours: FewSteps, FewSteps) | wait
+type QuarterHours = Int where 0 <= it <= 4
+type Move = apply(history.Id, history.Form) | set(QuarterHours, FewSteps) | wait
 
 test "as settings change, a file stays just as long as some index promised it" (moves: [Move; 30])
     with scenarios {

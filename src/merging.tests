@@ -2,19 +2,19 @@ import ./batch { Batch }
 import ./model { Edit, Id, Model }
 
 type Slot = absent | present
-type Step = nothing | put | put_too_large | delete
+type Request = nothing | put | put_too_large | delete
 
-test "matches a model that decides each product by itself" (rows: List<(Slot, Step)>) {
+test "matches a model that decides each product by itself" (rows: List<(Slot, Request)>) {
   var products = List<Product>(), changes = List<Change>()
   var expected = List<Product>(), refused = List<Text>()
-  for at, (slot, step) in rows {
+  for at, (slot, request) in rows {
     id = at.zero_pad(6)
     if slot is :present { products.push(Product { id, line: "old" }) }
-    if slot is :present and step is :nothing | :put_too_large {
+    if slot is :present and request is :nothing | :put_too_large {
       expected.push(Product { id, line: "old" })
     }
 
-    match step {
+    match request {
       :nothing => {}
       :delete => changes.push(Change { id, action: :delete })
       :put => {
@@ -36,8 +36,8 @@ test "matches a model that decides each product by itself" (rows: List<(Slot, St
 // Sends each batch twice, as after a crash, and compares the products with the plain model's.
 fn expect_as_modeled(batches: [List<(Id, Edit)>]) {
   var plain = Model.new(), products = List<Product>()
-  for steps in batches {
-    sent = plain.apply(steps)
+  for edits in batches {
+    sent = plain.apply(edits)
     for _ in 0..2 {
       var batch = Batch.new(), refusals = List<Refusal>()
       for line in sent.lines { batch.add_line(line) }
@@ -53,11 +53,11 @@ test "batches of every kind of change match the model" (batches: [List<(Id, Edit
 }
 
 test "many changes to one product match the model" (batches: [List<Edit>; 4]) {
-  expect_as_modeled(batches.map(steps => steps.map(step => (Id.small, step))))
+  expect_as_modeled(batches.map(edits => edits.map(change => (Id.small, change))))
 }
 
 test "every run of up to four changes to one product matches the model" {
-  edits: List<Edit> = [
+  samples: List<Edit> = [
     :put(160),  // It has room for one variant.
     :put_with_variants,
     :delete,
@@ -69,7 +69,7 @@ test "every run of up to four changes to one product matches the model" {
   first: Edit = each(:delete, :put_small, :put(160), :put_with_variants)
   var runs: List<List<(Id, Edit)>> = [[]]
   for _ in 0..4 {
-    runs = runs.flat_map(run => edits.map(step => run + [(Id.small, step)]))
+    runs = runs.flat_map(run => samples.map(sample => run + [(Id.small, sample)]))
     for run in runs { expect_as_modeled([[(Id.small, first)], run]) }
   }
 }

@@ -65,9 +65,9 @@ fn Pending.put(edit self, id: Id, item: Item) {
   _ = @refused.swap_remove(id)
 }
 
-fn Pending.add(edit self, id: Id, step: Edit) {
+fn Pending.add(edit self, id: Id, change: Edit) {
   head = `{"id":"` + id.in_json + `","op":`
-  match step {
+  match change {
     :put(bytes) => @put(id, sized(id, bytes))
     :put_small => @put(id, sized(id, 40))
     :put_with_variants => @put(id, Item {
@@ -110,9 +110,9 @@ pub data Sent { lines: List<Text>, refused: List<Text> }
 
 pub fn Model.new() -> Model { Model { items: Map() } }
 
-pub fn Model.apply(edit self, steps: [(Id, Edit)]) -> Sent {
+pub fn Model.apply(edit self, edits: [(Id, Edit)]) -> Sent {
   var pending = Pending { items: @items }, refused = List<Text>()
-  for (id, step) in steps { pending.add(id, step) }
+  for (id, change) in edits { pending.add(id, change) }
 
   for id in Id.all {
     wanted = pending.items.get(id)

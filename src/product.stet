@@ -2,6 +2,8 @@
 // line, and that's what keeps the variants together.
 import json
 
+// In a step, this may instead be the line that says that the product with this id was deleted
+// (`differences.tombstone`). That lets a change file be sized and written just as a shard is.
 pub data Product { id: Text, line: Text }
 
 // The room that it takes in a shard, including its newline.

@@ -52,7 +52,7 @@ fn move_in(live: LockedFeed, next: LockedFeed, aside: Path) {
   if not io.swap(aside, live.served.path) { fail Problem.not_replaced(origin.display(), :no_swap) }
 }
 
-// Puts the next feed in the live one's place in one step, and leaves that one at `aside`.
+// Puts the next feed in the live one's place atomically, and leaves that one at `aside`.
 pub fn swap(live: LockedFeed, next: LockedFeed, aside: Path) {
   next.top.sync_tree()
   move_in(live, next, aside) catch e {

@@ -24,6 +24,12 @@ fn with_feed(grace: Duration = 1m, keep_changes: Int = 0, scene: fn()) {
   })
 }
 
+// Starts a feed in this folder, and publishes its first batch.
+fn make_feed(folder: Str, options: Str, lines: [Text]) {
+  expect run_command("init {folder} {options}") == CommandResult {}
+  expect run_command("apply {folder} -", input: lines.join("\n")).exit_code == 0
+}
+
 fn send(lines: [Text]) -> CommandResult { run_command("apply feed -", input: lines.join("\n")) }
 
 test "init publishes an empty index, and never replaces one" with scenarios {
@@ -369,12 +375,6 @@ test "four batches at once lose nothing" with scenarios {
   })
 }
 
-// Builds another feed, as its owner would to change the size limit.
-fn prepare_replacement() {
-  expect run_command("init new --max-shard-size 1000").exit_code == 0
-  expect run_command("apply new -", input: put("z", 500)).exit_code == 0
-}
-
 fn move_new_feed_in() {
   main_host().run_function(() => {
     io.rename("feed", "old")
@@ -385,7 +385,7 @@ fn move_new_feed_in() {
 test "a batch doesn't damage a feed that takes the place of its own" with scenarios {
   with_feed(() => {
     prepare_batch()
-    prepare_replacement()
+    make_feed("new", "--max-shard-size 1000", [put("z", 500)])
     _ = sim.pause_at_file_operation(
       60,
       1m,
@@ -425,7 +425,7 @@ test "a run acts wholly on one feed, whenever another takes its place" with scen
   set_time_limit(120s)
   with_feed(() => {
     prepare_batch()
-    prepare_replacement()
+    make_feed("new", "--max-shard-size 1000", [put("z", 500)])
     way = each(Replacement.all)
     if way is :linked {
       main_host().run_function(() => {
@@ -473,21 +473,17 @@ fn expect_minute_is_kept(indexes: [partner.Published]) {
 test "an inherited grace period runs in full from the move, and then ends" with scenarios {
   with_feed(() => {
     indexes = [retire_an_index(), fetch_index()]
-    if each(false, true) { lose_file("feed/retired.json") }
+    spoil(each(Fate.intact, Fate.removed, Fate.overwritten), "feed/retired.json")
     expect_minute_is_kept(indexes)
   })
-}
-
-fn lose_file(path: Str) {
-  if each(false, true) { remove_file(path) } else { write_file(path, "junk") }
 }
 
 test "a feed that has lost its index can be replaced, and its shards get the new one's grace"
     with scenarios {
   with_feed(() => {
     indexes = [retire_an_index(), fetch_index()]
-    lose_file("feed/public/index.json")
-    prepare_replacement()
+    spoil(each(Fate.removed, Fate.overwritten), "feed/public/index.json")
+    make_feed("new", "--max-shard-size 1000", [put("z", 500)])
     expect run_command("inherit new feed") == CommandResult {
       stderr: "shardfeed: the old index is lost, so its grace period is taken to be 3600s\n",
     }
@@ -505,8 +501,7 @@ test "a feed that has lost its index can be replaced, and its shards get the new
 test "whatever fails, inherit harms neither feed and can be run again" with scenarios {
   with_feed(() => {
     indexes = [retire_an_index(), fetch_index()]
-    expect run_command("init new --grace 1s").exit_code == 0
-    expect run_command("apply new -", input: put("a", 60)).exit_code == 0
+    make_feed("new", "--grace 1s", [put("a", 60)])
     simulate(() => { _ = run_command("inherit new feed") })
     expect ids_in("feed") == "a" and ids_in("new") == "a"
     expect_minute_is_kept(indexes)
@@ -520,8 +515,7 @@ fn with_two_feeds(scene: fn(partner.Published)) {
   with_feed(grace: 1h, () => {
     _ = send([put("a", 50)])
     write_file("feed/public/.htaccess", "Require valid-user")
-    expect run_command("init new --max-shard-size 200 --grace 1s").exit_code == 0
-    expect run_command("apply new -", input: put("z", 50)).exit_code == 0
+    make_feed("new", "--max-shard-size 200 --grace 1s", [put("z", 50)])
     scene(fetch_index())
   })
 }
@@ -712,7 +706,7 @@ test "verify names each bad shard, and apply won't build on one" with scenarios 
       == CommandResult { stdout: "generation 1: 3 products in 3 shards, all intact\n" }
 
     published = fetch_index()
-    files = published.shards.map(shard => "feed/public/shards/{shard.name}")
+    files = published.shards.map(shard => path_of(shard.name))
     write_file(files[0], product_line("A", 150) + "\n")
     remove_file(files[2])
     damaged = "shardfeed: \"{files[0]}\" is damaged: its contents don't match its name\n"
@@ -727,20 +721,20 @@ test "verify names each bad shard, and apply won't build on one" with scenarios 
 }
 
 fn put_bare(id: Str) -> Text { `{"op":"put","product":{"id":"` + id + `","variants":[]}}` }
-fn path_of(shard: partner.Listed) -> Text { "feed/public/shards/{shard.name}" }
+fn put_each(ids: Str) -> List<Text> { ids.words().map(id => put_bare(id)) }
+fn path_of(name: Str) -> Text { "feed/public/shards/{name}" }
 
 // Starts with a shard for each of a, c and e, and passes on c's.
 fn with_three_shards(scene: fn(partner.Listed)) {
   with_tool(() => {
-    expect run_command("init feed --max-shard-size 40") == CommandResult {}
-    expect send(["a", "c", "e"].map(id => put_bare(id))).exit_code == 0
+    make_feed("feed", "--max-shard-size 40", put_each("a c e"))
     scene(fetch_index().shards[1])
   })
 }
 
 // How apply ends if these shards are missing or have the wrong size.
 fn needs_repair(shards: [partner.Listed]) -> CommandResult {
-  stopped_by(shards.map(shard => path_of(shard)))
+  stopped_by(shards.map(shard => path_of(shard.name)))
 }
 
 fn stopped_by(paths: [Text]) -> CommandResult {
@@ -751,24 +745,24 @@ fn stopped_by(paths: [Text]) -> CommandResult {
 
 test "a batch isn't published while a shard that it doesn't touch is missing" with scenarios {
   with_three_shards(shard => {
-    remove_file(path_of(shard))
+    remove_file(path_of(shard.name))
     expect send([put_bare("g")]) == needs_repair([shard])
     expect fetch_index().generation == 1
   })
 }
 
-type Fate = intact | removed | emptied | cut | grown | altered
-
-fn inflict(fate: Fate, shard: partner.Listed) { spoil(fate, path_of(shard)) }
+// Of the ways to spoil a file, only `altered` leaves its size as it was.
+type Fate = intact | removed | emptied | cut | grown | overwritten | altered
 
 fn spoil(fate: Fate, path: Str) {
-  contents = read_file_bytes(path) else panic("a shard is missing")
+  contents = read_file_bytes(path) else panic("there's no file to spoil")
   match fate {
     :intact => {}
     :removed => remove_file(path)
     :emptied => write_file(path, "")
     :cut => write_file(path, contents[..contents.size - 1])
     :grown => write_file(path, concat([contents, "\n"]))
+    :overwritten => write_file(path, "junk")
     :altered =>
       write_file(path, contents.replace("variants", "VARIANTS").replace("deleted", "DELETED"))
   }
@@ -782,7 +776,7 @@ test "apply names each shard that's missing or has the wrong size, whatever its 
     published = fetch_index()
     var noticed = List<partner.Listed>()
     for at, shard in published.shards {
-      inflict(fates[at], shard)
+      spoil(fates[at], path_of(shard.name))
       if fates[at] is not (:intact | :altered) { noticed.push(shard) }
     }
 
@@ -807,7 +801,7 @@ test "a shard that's lost while a batch is being written stops it too" with scen
       () => send([put_bare("g")]),
       _ => {
         is_writing = files_in("feed/public/shards").any(name => name.starts_with("."))
-        if is_writing { remove_file(path_of(shard)) }
+        if is_writing { remove_file(path_of(shard.name)) }
         is_writing
       },
     )
@@ -830,7 +824,7 @@ fn loss_of_c(shard: partner.Listed, put_back: Int) -> Text {
 
 test "a repair publishes its batch on top of what's left" with scenarios {
   with_three_shards(shard => {
-    inflict(:removed, shard)
+    spoil(:removed, path_of(shard.name))
     line = `{"id":"c","n":1,"variants":[]}`
     expect repair([`{"op":"put","product":` + line + `}`, put_bare("g")]) == CommandResult {
       stdout: "generation 2: 4 products in 4 shards (2 kept, 2 new, 1 retired)\n",
@@ -844,7 +838,7 @@ test "a repair publishes its batch on top of what's left" with scenarios {
 test "if the same shards come out, their files are put right and the generation stays"
     with scenarios {
   with_three_shards(shard => {
-    inflict(each(Fate.all[1..]), shard)
+    spoil(each(Fate.all[1..]), path_of(shard.name))
     expect repair([put_bare("c")]) == CommandResult {
       stdout: "generation 1: 3 products in 3 shards (3 kept, 0 new, 0 retired)\n",
       stderr: loss_of_c(shard, 1),
@@ -857,7 +851,7 @@ test "if the same shards come out, their files are put right and the generation 
 
 test "a variant doesn't bring a lost product back" with scenarios {
   with_three_shards(shard => {
-    write_file(path_of(shard), `{"id":"d","variants":[]}` + "\n")
+    write_file(path_of(shard.name), `{"id":"d","variants":[]}` + "\n")
     expect repair([`{"op":"put_variant","id":"c","variant":{"sku":"x"}}`]) == CommandResult {
       exit_code: 1,
       stdout: "generation 2: 2 products in 2 shards (2 kept, 0 new, 1 retired)\n",
@@ -880,7 +874,7 @@ test "a lost shard's ids are quoted as in a refusal" with scenarios {
   with_feed(() => {
     _ = send([put("a b", 50), put("z", 50)])
     shard = fetch_index().shards[0]
-    inflict(:removed, shard)
+    spoil(:removed, path_of(shard.name))
     expect repair([delete("z")]) == CommandResult {
       stdout: "generation 2: 0 products in 0 shards (0 kept, 0 new, 1 retired)\n",
       stderr: "shardfeed: lost {shard.name}: ids \"a b\" to z, 2 held, 0 put back\n",
@@ -895,7 +889,7 @@ test "a feed that has lost its whole folder of shards can be repaired" with scen
     expect send([]) == needs_repair(published.shards)
 
     main_host().run_function(() => io.remove_tree("feed/public/shards"))
-    expect repair(["a", "c", "e"].map(id => put_bare(id))).exit_code == 0
+    expect repair(put_each("a c e")).exit_code == 0
     expect fetch_index() == published and ids_in("feed") == "ace"
   })
 }
@@ -903,11 +897,11 @@ test "a feed that has lost its whole folder of shards can be repaired" with scen
 test "a shard that may not be read isn't lost" with scenarios {
   with_three_shards(shard => {
     published = fetch_index()
-    inflict(:removed, published.shards[0])
-    main_host().edit_disk(machine => { machine.denied = [path_of(shard)] })
+    spoil(:removed, path_of(published.shards[0].name))
+    main_host().edit_disk(machine => { machine.denied = [path_of(shard.name)] })
     expect repair([put_bare("g")]) == CommandResult {
       exit_code: 3,
-      stderr: "shardfeed: \"{path_of(shard)}\": access is denied\n",
+      stderr: "shardfeed: \"{path_of(shard.name)}\": access is denied\n",
     }
 
     expect fetch_index() == published
@@ -919,8 +913,8 @@ test "whatever fails, a repair keeps the intact shards' products and can be repe
   set_time_limit(120s)
   with_three_shards(shard => {
     published = fetch_index()
-    inflict(:altered, shard)
-    inflict(:removed, published.shards[2])
+    spoil(:altered, path_of(shard.name))
+    spoil(:removed, path_of(published.shards[2].name))
 
     // The first gives the same shards again, and the second takes a switch.
     last_id: Str = each("e", "g")
@@ -953,7 +947,7 @@ test "after a repair, a partner reads what a plain map holds without the lost pr
     for at, shard in earlier.shards {
       fate = fates[at] else :intact
       if fate is :intact { continue }
-      inflict(fate, shard)
+      spoil(fate, path_of(shard.name))
       plain.lose(shard.first_id, shard.last_id)
       lost.push(shard)
     }
@@ -981,7 +975,7 @@ test "after a repair, a partner reads what a plain map holds without the lost pr
 test "two repairs at once act as if one ran after the other" with scenarios {
   set_time_limit(120s)
   with_three_shards(shard => {
-    inflict(:removed, shard)
+    spoil(:removed, path_of(shard.name))
     write_file("batch", put_bare("d"))
     write_file("other", put_bare("c"))
     outcomes = simulate(
@@ -1072,8 +1066,7 @@ const new_c: Text = `{"id":"c","n":1,"variants":[]}`
 // on the paths of those four lines' files, of which the first and the third are shards too.
 fn with_two_steps(scene: fn([Text])) {
   with_tool(() => {
-    expect run_command("init feed --max-shard-size 40 --keep-changes 2") == CommandResult {}
-    expect send(["a", "c", "e", "g", "i"].map(id => put_bare(id))).exit_code == 0
+    make_feed("feed", "--max-shard-size 40 --keep-changes 2", put_each("a c e g i"))
     expect send([
       delete("e"),
       `{"op":"put","product":` + new_c + `}`,
@@ -1092,7 +1085,7 @@ fn with_two_steps(scene: fn([Text])) {
     }
 
     files = fetch_index().changes.flat_map(step => step.files)
-    scene(files.map(file => "feed/public/shards/{file.name}"))
+    scene(files.map(file => path_of(file.name)))
   })
 }
 
@@ -1150,13 +1143,6 @@ test "an index that gives the wrong state is damaged" with scenarios {
   })
 }
 
-// Gives each of a, b and c a shard in this folder's feed.
-fn publish_abc(feed: Str) {
-  expect run_command("init {feed} --max-shard-size 40") == CommandResult {}
-  lines = ["a", "b", "c"].map(id => put_bare(id))
-  expect run_command("apply {feed} -", input: lines.join("\n")).exit_code == 0
-}
-
 fn take_out_second_shard() {
   var listing = fetch_index()
   _ = listing.shards.remove(1)
@@ -1169,8 +1155,7 @@ const wrong_state = CommandResult {
 }
 
 test "an index that keeps no changes is damaged if it has lost an entry" with scenarios {
-  with_tool(() => {
-    publish_abc("feed")
+  with_three_shards(_ => {
     names = fetch_index().names()
     take_out_second_shard()
     damaged = saved_index()
@@ -1179,7 +1164,8 @@ test "an index that keeps no changes is damaged if it has lost an entry" with sc
       "apply feed -",
       "apply feed - --repair",
       "cat feed",
-      "changes feed 8680331b66abd5b0beb2fa388d58d887c6aa7c161403ee32a66f80f547ca09d0",
+      // This is the state of the two shards that are left.
+      "changes feed aa4abf64d09a6c96a6e6bda050ff7d8783877891d940b3ab16821197faa7bbfa",
     )
 
     expect run_command(command, input: put_bare("z")) == wrong_state
@@ -1188,10 +1174,9 @@ test "an index that keeps no changes is damaged if it has lost an entry" with sc
 }
 
 test "recovery doesn't remove a shard whose name is misspelled in the index" with scenarios {
-  with_tool(() => {
-    publish_abc("feed")
+  with_three_shards(shard => {
     names = fetch_index().names()
-    damaged = saved_index().replace("17d44e56", "27d44e56")
+    damaged = saved_index().replace(shard.name, "2{shard.name[1..]}")
     write_file("feed/public/index.json", damaged)
     expect run_command("recover feed") == wrong_state
     expect files_in("feed/public/shards") == names and saved_index() == damaged
@@ -1235,8 +1220,8 @@ test "whatever the settings, no command acts on an index whose state is wrong" (
 }
 
 test "inherit takes an old index whose state is wrong as lost" with scenarios {
-  with_tool(() => {
-    for feed in ["feed", "new"] { publish_abc(feed) }
+  with_three_shards(_ => {
+    make_feed("new", "--max-shard-size 40", put_each("a c e"))
     take_out_second_shard()
     expect run_command("inherit new feed") == CommandResult {
       stderr: "shardfeed: the old index is lost, so its grace period is taken to be 3600s\n",
@@ -1245,8 +1230,7 @@ test "inherit takes an old index whose state is wrong as lost" with scenarios {
 }
 
 test "an earlier version's index has no state to be wrong" with scenarios {
-  with_tool(() => {
-    publish_abc("feed")
+  with_three_shards(_ => {
     _ = backdate_index()
     expect run_command("verify feed")
       == CommandResult { stdout: "generation 1: 3 products in 3 shards, all intact\n" }
@@ -1290,7 +1274,7 @@ test "a change file that two steps list is named once, and takes both with it" w
     _ = send(["a", "b", "c"].map(id => put(id, 190)))
     for line in [delete("c"), put("c", 50), delete("c"), put("c", 60)] { _ = send([line]) }
     steps = fetch_index().changes
-    path = "feed/public/shards/{steps[0].files[0].name}"
+    path = path_of(steps[0].files[0].name)
     remove_file(path)
     expect repair([]).stderr == loss_of_change_file(path)
     expect fetch_index().changes == [steps[3]]
@@ -1299,9 +1283,9 @@ test "a change file that two steps list is named once, and takes both with it" w
 
 test "after a shard is lost, the steps only stay if the same shards come out" with scenarios {
   with_two_steps(_ => {
-    inflict(:removed, fetch_index().shards[0])
+    spoil(:removed, path_of(fetch_index().shards[0].name))
     (ids, steps): (Str, Int) = each(("a", 2), ("", 0), ("a k", 0))
-    expect repair(ids.words().map(id => put_bare(id))).exit_code == 0
+    expect repair(put_each(ids)).exit_code == 0
     expect listed_states().size == steps
     expect_no_leftovers(1h)
   })
@@ -1487,8 +1471,7 @@ fn in_force(seconds: Str, keep_changes: Int) -> CommandResult {
 test "set turns on steps and grace in an earlier version's feed, and batches keep them"
     with scenarios {
   with_tool(() => {
-    expect run_command("init feed --max-shard-size 40 --grace 0s") == CommandResult {}
-    _ = send(["a", "b", "c", "d"].map(id => put_bare(id)))
+    make_feed("feed", "--max-shard-size 40 --grace 0s", put_each("a b c d"))
     _ = backdate_index()
     state = "68dab124b558bc137f2cca061f4f579060d423cd56da4c804f0b42dfef1ad6ba"
     expect run_set("--grace 1h --keep-changes 5") == in_force("3600", 5)
@@ -1562,7 +1545,7 @@ test "set only changes the settings that it's given, and drops the oldest steps 
 test "set makes apply's first check, even if nothing differs" with scenarios {
   with_two_steps(paths => {
     published = fetch_index()
-    path: Text = each(path_of(published.shards[0]), paths[1])
+    path: Text = each(path_of(published.shards[0].name), paths[1])
     spoil(each(Fate.removed, Fate.cut), path)
     expect run_set(each("", "--keep-changes 0", "--keep-changes 5")) == stopped_by([path])
     expect fetch_index() == published
@@ -1659,7 +1642,7 @@ test "an index that's read at any point of a stalled set gets the period that it
     wait(58s)
     expect run_command("recover feed").exit_code == 0
     if published.grace_seconds == 1m {
-      expect published.names().all(name => read_file("feed/public/shards/{name}") is not none)
+      expect published.names().all(name => read_file(path_of(name)) is not none)
     }
 
     expect_no_leftovers(1m)
@@ -1734,7 +1717,7 @@ test "a feed is started, changed and replaced, and keeps its owner's file throug
     write_file("taken", "mine\n")
     write_backup()
     expect run_command("init feed --max-shard-size 100") == CommandResult {}
-    expect send(["e", "d", "c", "b", "a"].map(id => put_bare(id))) == CommandResult {
+    expect send(put_each("e d c b a")) == CommandResult {
       stdout: "generation 1: 5 products in 2 shards (0 kept, 2 new, 0 retired)\n",
     }
 

@@ -375,34 +375,20 @@ test "four batches at once lose nothing" with scenarios {
   })
 }
 
-fn move_new_feed_in() {
+// Moves the folders as `replace` does, but takes no lock and copies nothing.
+fn swap_feeds() {
   main_host().run_function(() => {
-    io.rename("feed", "old")
-    io.rename("new", "feed")
+    io.rename("new", "old")
+    expect io.swap("old", "feed")
   })
 }
 
-test "a batch doesn't damage a feed that takes the place of its own" with scenarios {
-  with_feed(() => {
-    prepare_batch()
-    make_feed("new", "--max-shard-size 1000", [put("z", 500)])
-    _ = sim.pause_at_file_operation(
-      60,
-      1m,
-      () => run_command("apply feed batch"),
-      _ => { move_new_feed_in() },
-    )
-
-    expect fetch_catalog(fetch_index()).keys() == ["z"]
-  })
-}
-
-type Replacement = moved | linked | public_moved
+type Replacement = swapped | linked | public_moved
 
 // Afterward, the first feed is at "old", and "feed" leads to the new one.
 fn replace_feed_by(way: Replacement) {
   match way {
-    :moved => move_new_feed_in()
+    :swapped => swap_feeds()
     :linked => main_host().run_function(() => {
       io.remove("feed")
       file_details.make_symlink("new", "feed")
@@ -441,17 +427,32 @@ test "a run acts wholly on one feed, whenever another takes its place" with scen
       ("set feed --grace 5s", ["aceg z"]),
     )
     operation = each(1..=most_operations)
-    (outcome, replaced) = sim.pause_at_file_operation(
+    ledger_path: Str = if way is :linked { "old/retired.json" } else { "feed/retired.json" }
+    ledger = read_file(ledger_path)
+    (outcome, had_begun) = sim.pause_at_file_operation(
       operation,
       1m,
       () => run_command(command),
-      _ => replace_feed_by(way),
+      _ => {
+        // A run's first write is to the ledger, by way of a temporary file beside it.
+        has_written = read_file(ledger_path) != ledger or files_in("feed").size > 2
+        replace_feed_by(way)
+        has_written
+      },
     )
 
-    if operation == most_operations { expect replaced is none }  // So no operation was left out.
-    if replaced is none { replace_feed_by(way) }
-    expect outcomes.has("{ids_in("old")} {ids_in("feed")}")
-    expect outcome.exit_code == 0
+    if operation == most_operations { expect had_begun is none }  // So no operation was left out.
+    if had_begun is none { replace_feed_by(way) }
+    found = "{ids_in("old")} {ids_in("feed")}"
+    expect outcome.exit_code == 0 and outcomes.has(found)
+
+    // A partner reads the same, though the simulated one can't follow a link.
+    if way is not :linked {
+      expect fetch_catalog(fetch_index()).keys().join("") == ids_in("feed")
+    }
+
+    // A run that has begun to write in the first feed stays there.
+    if had_begun == true { expect found == outcomes[0] }
   })
 }
 
@@ -460,7 +461,7 @@ fn expect_minute_is_kept(indexes: [partner.Published]) {
   expect run_command("init new --grace 1s").exit_code == 0
   expect run_command("inherit new feed") == CommandResult {}
   wait(5m)  // The old index is served until the move, however long that takes.
-  move_new_feed_in()
+  swap_feeds()
   for delay in [0s, 59s] {
     wait(delay)
     expect run_command("recover feed").exit_code == 0
@@ -488,7 +489,7 @@ test "a feed that has lost its index can be replaced, and its shards get the new
       stderr: "shardfeed: the old index is lost, so its grace period is taken to be 3600s\n",
     }
 
-    move_new_feed_in()
+    swap_feeds()
     for delay in [0s, 59m] {
       wait(delay)
       expect run_command("recover feed").stdout == "0 shards removed, 2 still in grace\n"
@@ -1452,7 +1453,7 @@ test "a restored backup brings back its own steps, and keeps the files of the la
     last = fetch_index()
     write_file("new/public/shards/{last.changes[0].files[0].name}", "junk")
     expect run_command("inherit new feed") == CommandResult {}
-    move_new_feed_in()
+    swap_feeds()
     expect send([put("d", 50)]).exit_code == 0
     wait(59s)
     expect run_command("recover feed").exit_code == 0

@@ -1,36 +1,24 @@
 // These tests run the real main on a simulated machine.
 import file_details
-import io
 import random
 import sim
 import tasks
 import unix { Process }
 import server/scenarios {
   CommandResult, check_all_or_nothing, check_concurrent, main_host, move_clock, read_file,
-  read_file_bytes, remove_file, run_command, wait, write_file,
+  remove_file, run_command, wait, write_file,
 }
 import ./history { History, Interruption, interrupt_run, most_operations, random_event, random_set }
 import ./model { Edit, Id, Model }
 import ./partner { delete, fetch_catalog, fetch_index, files_in, follow_steps, product_line, put }
-
-fn with_tool(scene: fn()) { scenarios.run(main, autostart: false, scene) }
-
-// Starts with an empty feed, whose shards hold 200 bytes.
-fn with_feed(grace: Duration = 1m, keep_changes: Int = 0, scene: fn()) {
-  with_tool(() => {
-    options = "--max-shard-size 200 --grace {grace} --keep-changes {keep_changes}"
-    expect run_command("init feed {options}") == CommandResult {}
-    scene()
-  })
+import ./scenes/helpers {
+  Fate, FewSteps, caught_up_by, changes_since, expect_no_leftovers, expect_stable, first_state,
+  ids_in, in_force, listed_states, make_feed, needs_repair, new_c, no_step, path_of, prepare_batch,
+  put_bare, put_each, retire_an_index, run_set, saved_index, second_state, send, spoil, stopped_by,
+  with_feed, with_three_shards, with_two_steps,
 }
 
-// Starts a feed in this folder, and publishes its first batch.
-fn make_feed(folder: Str, options: Str, lines: [Text]) {
-  expect run_command("init {folder} {options}") == CommandResult {}
-  expect run_command("apply {folder} -", input: lines.join("\n")).exit_code == 0
-}
-
-fn send(lines: [Text]) -> CommandResult { run_command("apply feed -", input: lines.join("\n")) }
+pub fn with_tool(scene: fn()) { scenarios.run(main, autostart: false, scene) }
 
 test "init publishes an empty index, and never replaces one" with scenarios {
   with_tool(() => {
@@ -131,23 +119,6 @@ test "a folder that isn't a feed is refused" with scenarios {
   })
 }
 
-// A shard with no change between its first id and the next shard's is kept, or else joined whole.
-fn expect_stable(before: [partner.Listed], after: [partner.Listed], changed_ids: [Text]) {
-  for at, shard in before {
-    is_affected = changed_ids.any(id => {
-      (at == 0 or shard.first_id <= id) and (at == before.size - 1 or id < before[at + 1].first_id)
-    })
-
-    is_joined = after.any(other => {
-      other.first_id <= shard.first_id
-        and shard.last_id <= other.last_id
-        and shard.bytes < other.bytes <= 150
-    })
-
-    expect is_affected or is_joined or after.has(shard)
-  }
-}
-
 test "after each batch, a partner reads what a plain map holds" (batches: [List<(Id, Edit)>; 4])
     with scenarios {
   with_feed(() => {
@@ -170,15 +141,6 @@ test "after each batch, a partner reads what a plain map holds" (batches: [List<
       }
     }
   })
-}
-
-// Publishes a product, and much later replaces it. Returns the index that was just retired.
-fn retire_an_index() -> partner.Published {
-  _ = send([put("a", 50)])
-  retired = fetch_index()
-  wait(5m)
-  _ = send([put("a", 60)])
-  retired
 }
 
 test "a retired shard stays for the grace period, and then goes" with scenarios {
@@ -233,22 +195,6 @@ test "nothing is removed if the index or the ledger is damaged" with scenarios {
     expect outcome.exit_code == 3 and outcome.stderr.contains("is damaged")
     expect files_in("feed/public/shards").size == 2
   })
-}
-
-// Publishes four shards, and saves a batch that keeps one, splits one and joins the other two.
-fn prepare_batch() {
-  _ = send([put("a", 190), put("c", 190), put("e", 190), put("g", 190)])
-  write_file("batch", [put("d", 190), put("e", 50), put("g", 50)].join("\n"))
-}
-
-// Once every grace period is over, the feed has only what its index needs.
-fn expect_no_leftovers(grace: Duration) {
-  expect run_command("recover feed").exit_code == 0
-  wait(grace + 1s)
-  expect run_command("recover feed").exit_code == 0
-  expect files_in("feed/public/shards") == fetch_index().names()
-  expect files_in("feed/public") == ["index.json", "shards"]
-  expect files_in("feed") == ["public", "retired.json"]
 }
 
 test "whatever fails, a batch is published whole or not at all" with scenarios {
@@ -399,12 +345,6 @@ fn replace_feed_by(way: Replacement) {
       io.rename("new/public", "feed/public")
     })
   }
-}
-
-fn ids_in(feed: Str) -> Text {
-  outcome = run_command("cat {feed}")
-  expect outcome.exit_code == 0
-  outcome.stdout.lines().map(line => json.parse(line).at("id").text()).join("")
 }
 
 test "a run acts wholly on one feed, whenever another takes its place" with scenarios {
@@ -721,52 +661,12 @@ test "verify names each bad shard, and apply won't build on one" with scenarios 
   })
 }
 
-fn put_bare(id: Str) -> Text { `{"op":"put","product":{"id":"` + id + `","variants":[]}}` }
-fn put_each(ids: Str) -> List<Text> { ids.words().map(id => put_bare(id)) }
-fn path_of(name: Str) -> Text { "feed/public/shards/{name}" }
-
-// Starts with a shard for each of a, c and e, and passes on c's.
-fn with_three_shards(scene: fn(partner.Listed)) {
-  with_tool(() => {
-    make_feed("feed", "--max-shard-size 40", put_each("a c e"))
-    scene(fetch_index().shards[1])
-  })
-}
-
-// How apply ends if these shards are missing or have the wrong size.
-fn needs_repair(shards: [partner.Listed]) -> CommandResult {
-  stopped_by(shards.map(shard => path_of(shard.name)))
-}
-
-fn stopped_by(paths: [Text]) -> CommandResult {
-  lines = paths.map(path => "shardfeed: \"{path}\" is missing or has the wrong size\n")
-  advice = "shardfeed: nothing was published. Restore each from a copy, or use apply --repair\n"
-  CommandResult { exit_code: 3, stderr: lines.join("") + advice }
-}
-
 test "a batch isn't published while a shard that it doesn't touch is missing" with scenarios {
   with_three_shards(shard => {
     remove_file(path_of(shard.name))
     expect send([put_bare("g")]) == needs_repair([shard])
     expect fetch_index().generation == 1
   })
-}
-
-// Of the ways to spoil a file, only `altered` leaves its size as it was.
-type Fate = intact | removed | emptied | cut | grown | overwritten | altered
-
-fn spoil(fate: Fate, path: Str) {
-  contents = read_file_bytes(path) else panic("there's no file to spoil")
-  match fate {
-    :intact => {}
-    :removed => remove_file(path)
-    :emptied => write_file(path, "")
-    :cut => write_file(path, contents[..contents.size - 1])
-    :grown => write_file(path, concat([contents, "\n"]))
-    :overwritten => write_file(path, "junk")
-    :altered =>
-      write_file(path, contents.replace("variants", "VARIANTS").replace("deleted", "DELETED"))
-  }
 }
 
 test "apply names each shard that's missing or has the wrong size, whatever its batch" (
@@ -989,7 +889,6 @@ test "two repairs at once act as if one ran after the other" with scenarios {
   })
 }
 
-type FewSteps = Int where 0 <= it <= 4
 type FewEdits = List<(Id, Edit)> where it.size <= 8
 
 test "the steps are a plain model's, and the shards are as they'd be without them" (
@@ -1059,39 +958,6 @@ test "a change file gets its grace period once it's neither listed nor a shard" 
   })
 }
 
-const first_state = "e400af307f6fe33289770123f6c76fd91dc7becaa1f8c21c396d3da367a6f2be"
-const second_state = "bd4774e118035c141eb65749880ffa516862d576af1d73e61e7b7291b6a6a992"
-const new_c: Text = `{"id":"c","n":1,"variants":[]}`
-
-// Starts with a step that changes c and deletes e, and one that puts e back and deletes i. Passes
-// on the paths of those four lines' files, of which the first and the third are shards too.
-fn with_two_steps(scene: fn([Text])) {
-  with_tool(() => {
-    make_feed("feed", "--max-shard-size 40 --keep-changes 2", put_each("a c e g i"))
-    expect send([
-      delete("e"),
-      `{"op":"put","product":` + new_c + `}`,
-      put_bare("a"),
-      delete("z"),
-      `{"op":"put_variant","id":"g","variant":{"sku":"extra-large"}}`,
-    ])
-      == CommandResult {
-        exit_code: 1,
-        stdout: "generation 2: 4 products in 4 shards (3 kept, 1 new, 2 retired)\n",
-        stderr: "shardfeed: refused g: it needs 46 bytes, and a shard holds 40\n",
-      }
-
-    expect send([delete("i"), put_bare("e")]) == CommandResult {
-      stdout: "generation 3: 4 products in 4 shards (3 kept, 1 new, 1 retired)\n",
-    }
-
-    files = fetch_index().changes.flat_map(step => step.files)
-    scene(files.map(file => path_of(file.name)))
-  })
-}
-
-fn listed_states() -> List<Text> { fetch_index().changes.map(step => copy step.from) }
-
 test "an index lists its steps by the states that they're from" with scenarios {
   with_two_steps(paths => {
     expect listed_states() == [first_state, second_state]
@@ -1130,10 +996,6 @@ test "a shard counts as new, even if it was listed as a change file" with scenar
     expect send([put_bare("e")]).stdout
       == "generation 5: 4 products in 4 shards (3 kept, 1 new, 0 retired)\n"
   })
-}
-
-fn saved_index() -> Text {
-  read_file("feed/public/index.json") else panic("the index is missing")
 }
 
 test "an index that gives the wrong state is damaged" with scenarios {
@@ -1323,20 +1185,8 @@ test "whatever fails, a repair that drops steps can be repeated" with scenarios 
   })
 }
 
-fn changes_since(state: Str) -> CommandResult { run_command("changes feed {state}") }
-
-// How changes ends if these lines lead to the current index.
-fn caught_up_by(lines: Str) -> CommandResult {
-  CommandResult { stdout: lines, stderr: "shardfeed: reached {fetch_index().state}\n" }
-}
-
 const first_step: Text = new_c + "\n" + `{"deleted":"e"}` + "\n"
 const second_step: Text = `{"id":"e","variants":[]}` + "\n" + `{"deleted":"i"}` + "\n"
-
-const no_step = CommandResult {
-  exit_code: 4,
-  stderr: "shardfeed: no step is from that state, so fetch the shards\n",
-}
 
 test "changes prints the steps since a state, for as long as they're listed" with scenarios {
   with_two_steps(_ => {
@@ -1461,12 +1311,6 @@ test "a restored backup brings back its own steps, and keeps the files of the la
     expect listed_states().size == 2 and changes_since(last.state) == no_step
     expect_no_leftovers(1s)
   })
-}
-
-fn run_set(options: Str) -> CommandResult { run_command("set feed {options}") }
-
-fn in_force(seconds: Str, keep_changes: Int) -> CommandResult {
-  CommandResult { stdout: "grace_seconds {seconds}, keep_changes {keep_changes}\n" }
 }
 
 test "set turns on steps and grace in an earlier version's feed, and batches keep them"

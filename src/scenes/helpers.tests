@@ -10,9 +10,7 @@ import ../partner { delete, fetch_index, files_in, put }
 pub type FewSteps = Int where 0 <= it <= 4
 
 pub fn put_bare(id: Str) -> Text { `{"op":"put","product":{"id":"` + id + `","variants":[]}}` }
-
 pub fn put_each(ids: Str) -> List<Text> { ids.words().map(id => put_bare(id)) }
-
 pub fn path_of(name: Str) -> Text { "feed/public/shards/{name}" }
 
 pub fn saved_index() -> Text {
@@ -28,9 +26,7 @@ pub fn ids_in(feed: Str) -> Text {
 }
 
 pub fn send(lines: [Text]) -> CommandResult { run_command("apply feed -", input: lines.join("\n")) }
-
 pub fn run_set(options: Str) -> CommandResult { run_command("set feed {options}") }
-
 pub fn changes_since(state: Str) -> CommandResult { run_command("changes feed {state}") }
 
 // Starts with an empty feed, whose shards hold 200 bytes.
@@ -56,10 +52,9 @@ pub fn with_three_shards(scene: fn(partner.Listed)) {
   })
 }
 
+// These are the states that the steps of `with_two_steps` are from, and c's line after the first.
 pub const first_state = "e400af307f6fe33289770123f6c76fd91dc7becaa1f8c21c396d3da367a6f2be"
-
 pub const second_state = "bd4774e118035c141eb65749880ffa516862d576af1d73e61e7b7291b6a6a992"
-
 pub const new_c: Text = `{"id":"c","n":1,"variants":[]}`
 
 // Starts with a step that changes c and deletes e, and one that puts e back and deletes i. Passes
@@ -171,4 +166,10 @@ pub fn spoil(fate: Fate, path: Str) {
     :altered =>
       write_file(path, contents.replace("variants", "VARIANTS").replace("deleted", "DELETED"))
   }
+}
+
+pub fn take_out_second_shard() {
+  var listing = fetch_index()
+  _ = listing.shards.remove(1)
+  write_file("feed/public/index.json", json.encode(listing))
 }

@@ -29,6 +29,10 @@ pub fn send(lines: [Text]) -> CommandResult { run_command("apply feed -", input:
 pub fn run_set(options: Str) -> CommandResult { run_command("set feed {options}") }
 pub fn changes_since(state: Str) -> CommandResult { run_command("changes feed {state}") }
 
+pub fn repair(lines: [Text]) -> CommandResult {
+  run_command("apply feed - --repair", input: lines.join("\n"))
+}
+
 // Starts with an empty feed, whose shards hold 200 bytes.
 pub fn with_feed(grace: Duration = 1m, keep_changes: Int = 0, scene: fn()) {
   with_tool(() => {

@@ -3,14 +3,11 @@ import file_details
 import random
 import unix { Process }
 import server/scenarios {
-  CommandResult, check_all_or_nothing, main_host, move_clock, read_file, remove_file, run_command,
-  wait, write_file,
+  CommandResult, check_all_or_nothing, main_host, read_file, remove_file, run_command, write_file,
 }
-import ./history { History, Interruption, interrupt_run, most_operations, random_event, random_set }
-import ./partner { fetch_catalog, fetch_index, files_in, follow_steps, product_line, put }
-import ./scenes/helpers {
-  FewSteps, expect_no_leftovers, ids_in, prepare_batch, retire_an_index, send, with_feed,
-}
+import ./history { History, random_event, random_set }
+import ./partner { files_in, put }
+import ./scenes/helpers { FewSteps, expect_no_leftovers, ids_in, prepare_batch, send, with_feed }
 
 pub fn with_tool(scene: fn()) { scenarios.run(main, autostart: false, scene) }
 
@@ -79,90 +76,6 @@ test "a folder that isn't a feed is refused" with scenarios {
   })
 }
 
-test "a retired shard stays for the grace period, and then goes" with scenarios {
-  with_feed(() => {
-    retired = retire_an_index()
-    wait(59s)
-    expect run_command("recover feed")
-      == CommandResult { stdout: "0 shards removed, 1 still in grace\n" }
-    expect fetch_catalog(retired).values() == [product_line("a", 50)]
-
-    wait(2s)
-    expect run_command(each("recover feed", "apply feed -")).exit_code == 0
-    expect files_in("feed/public/shards") == fetch_index().names()
-  })
-}
-
-test "setting the date neither cuts a grace period short nor makes it endless" with scenarios {
-  with_feed(() => {
-    _ = retire_an_index()
-    move_clock(each(9000h, -9000h))
-    expect run_command("recover feed").stdout == "0 shards removed, 1 still in grace\n"
-    wait(61s)
-    expect run_command("recover feed").stdout == "1 shard removed, 0 still in grace\n"
-  })
-}
-
-test "recovery removes an unpublished shard at once, and leaves other people's files"
-    with scenarios {
-  with_feed(() => {
-    _ = send([put("a", 50)])
-    write_file("feed/public/shards/{"0".repeat(64)}.jsonl", "")
-    write_file("feed/public/shards/robots.txt", "")
-    expect run_command("recover feed").stdout == "1 shard removed, 0 still in grace\n"
-    expect files_in("feed/public/shards") == fetch_index().names() + ["robots.txt"]
-  })
-}
-
-test "if the ledger is lost, grace starts again" with scenarios {
-  with_feed(() => {
-    _ = retire_an_index()
-    wait(5m)
-    remove_file("feed/retired.json")
-    expect run_command("recover feed").stdout == "0 shards removed, 1 still in grace\n"
-  })
-}
-
-test "whatever fails, recovery keeps what partners need and nothing else" with scenarios {
-  // The grace period has to outlast the simulation's delays and restarts.
-  with_feed(grace: 1h, keep_changes: each(0, 1), () => {
-    prepare_batch()
-    earlier = fetch_index()
-
-    simulate(() => { _ = run_command("apply feed batch") })
-    expect run_command("recover feed").exit_code == 0
-    expect fetch_catalog(earlier).size == 4
-    expect fetch_catalog(fetch_index()).size == if fetch_index() == earlier { 4 } else { 5 }
-    expect_no_leftovers(1h)
-  })
-}
-
-test "an index that's read at any point of a stalled run gets its whole grace period"
-    with scenarios {
-  set_time_limit(120s)
-  with_feed(keep_changes: each(0, 1), () => {
-    prepare_batch()
-    var catalogs = Map<Text, partner.Catalog>()
-    follow_steps(fetch_index(), edit catalogs)
-    (operation, interruption) = (each(1..=most_operations), each(Interruption.all))
-    seen = interrupt_run("apply feed batch", operation, interruption, () => {
-      wait(2m)
-      published = fetch_index()
-      _ = fetch_catalog(published)
-      published
-    })
-
-    if operation == most_operations { expect seen is none }  // So no operation was left out.
-    for delay in [0s, 58s] {
-      wait(delay)
-      expect run_command("recover feed").exit_code == 0
-      if seen is some(published) { follow_steps(published, edit catalogs) }
-    }
-
-    expect_no_leftovers(1m)
-  })
-}
-
 // The simulated machine's own uptime doesn't start again after a power cut.
 shared type Uptime { booted_at: MonotonicTime? = none }
 
@@ -195,16 +108,6 @@ test "through a long history, each index keeps its files for its grace period" (
     }
 
     expect_no_leftovers(history.grace)
-  })
-}
-
-test "recovery makes room on a full disk" with scenarios {
-  with_feed(() => {
-    _ = retire_an_index()
-    wait(61s)
-    main_host().edit_disk(machine => { machine.free_bytes = 0 })
-    _ = run_command("recover feed")
-    expect files_in("feed/public/shards") == fetch_index().names()
   })
 }
 

@@ -1,13 +1,11 @@
-// These tests run the real main on a simulated machine.
+// These tests run the real main on a simulated machine. They're about starting a feed, and what
+// counts as one. Each other subject has a file in scenes/.
 import file_details
-import random
-import unix { Process }
 import server/scenarios {
   CommandResult, check_all_or_nothing, main_host, read_file, remove_file, run_command, write_file,
 }
-import ./history { History, random_event, random_set }
 import ./partner { files_in, put }
-import ./scenes/helpers { FewSteps, expect_no_leftovers, ids_in, prepare_batch, send, with_feed }
+import ./scenes/helpers { ids_in, prepare_batch, send, with_feed }
 
 pub fn with_tool(scene: fn()) { scenarios.run(main, autostart: false, scene) }
 
@@ -76,41 +74,6 @@ test "a folder that isn't a feed is refused" with scenarios {
   })
 }
 
-// The simulated machine's own uptime doesn't start again after a power cut.
-shared type Uptime { booted_at: MonotonicTime? = none }
-
-fn Uptime.restart(edit self) { @booted_at = Clock.monotonic() }
-
-Uptime is Process {
-  fn read_clock(self, which: unix.SystemClock) -> Int {
-    expect which == :since_boot
-    booted_at = @booted_at else return Process.read_clock(which)
-    (Clock.monotonic() - booted_at).micros() * 1000
-  }
-
-  forward pid, user, group, identity, groups, is_alive, resource_limit, priority, host_name
-  forward program_name, program_path, system, uname, cpu_count, cpus, resource_usage
-}
-
-test "through a long history, each index keeps its files for its grace period" (
-  seed: u64,
-  keep_changes: FewSteps,
-) with scenarios, Process = Uptime {} {
-  set_time_limit(120s)
-  with_feed(grace: history.grace, keep_changes: keep_changes, () => {
-    // These make the shards large enough for several steps to be listed.
-    if keep_changes > 0 { _ = send([put("y", 200), put("z", 200)]) }
-    var past = History.new(), rng = random.new(seed)
-    for _ in 0..150 {
-      event = random_event(edit rng)
-      past.play(event)
-      if event.reboots() { Process.restart() }
-    }
-
-    expect_no_leftovers(history.grace)
-  })
-}
-
 test "the public folder and the shards' may be links within the feed" with scenarios {
   with_feed(() => {
     main_host().run_function(() => {
@@ -123,21 +86,5 @@ test "the public folder and the shards' may be links within the feed" with scena
     prepare_batch()
     expect run_command("apply feed batch").exit_code == 0
     expect ids_in("feed") == "acdeg"
-  })
-}
-
-test "through a long history of settings, each index keeps its files for its own period" (seed: u64)
-    with scenarios, Process = Uptime {} {
-  set_time_limit(120s)
-  with_feed(grace: history.grace, () => {
-    _ = send([put("y", 200), put("z", 200)])
-    var past = History.new(), rng = random.new(seed)
-    for _ in 0..150 {
-      event = if rng.below(4) == 0 { random_set(edit rng) } else { random_event(edit rng) }
-      past.play(event)
-      if event.reboots() { Process.restart() }
-    }
-
-    expect_no_leftovers(history.grace)
   })
 }

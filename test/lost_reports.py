@@ -3,40 +3,31 @@
 import fcntl
 import os
 import subprocess
-import tempfile
 import time
 
-TOP = os.getcwd()
+from helpers import begin_case, shell, succeed
+
 LOSE_B = "rm feed/public/shards/17d44e56*"
 
 
-def shell(command, **streams):
-    return subprocess.run(["sh", "-ec", command], text=True, **streams)
-
-
-def output_of(command):
-    return shell(command, stdout=subprocess.PIPE, check=True).stdout
-
-
-def begin_case(title):
+def begin_with_feed(title):
     """Starts with a shard for each of a, b and c, and a step from $STATE that deleted d."""
-    print(title, flush=True)
-    os.chdir(tempfile.mkdtemp(dir=TOP))
-    os.environ["STATE"] = output_of(r"""
-        "$PROGRAM" init feed --max-shard-size 40 --keep-changes 1
+    begin_case(title)
+    os.environ["STATE"] = succeed(r"""
+        shardfeed init feed --max-shard-size 40 --keep-changes 1
         printf '{"op":"put","product":{"id":"%s","variants":[]}}\n' a b c d > batch
-        "$PROGRAM" apply feed batch > /dev/null
+        shardfeed apply feed batch > /dev/null
         grep -oP '"state":"\K\w+' feed/public/index.json
-        echo '{"op":"delete","id":"d"}' | "$PROGRAM" apply feed - > /dev/null
+        echo '{"op":"delete","id":"d"}' | shardfeed apply feed - > /dev/null
     """).strip()
 
 
-begin_case("a repair can't name what was lost")
-assert shell(f'{LOSE_B}; "$PROGRAM" apply feed /dev/null --repair 2>/dev/full').returncode == 101
-assert output_of('"$PROGRAM" verify feed') == "generation 3: 2 products in 2 shards, all intact\n"
+begin_with_feed("a repair can't name what was lost")
+assert shell(f'{LOSE_B}; shardfeed apply feed /dev/null --repair 2>/dev/full').returncode == 101
+assert succeed('shardfeed verify feed') == "generation 3: 2 products in 2 shards, all intact\n"
 
-begin_case("changes can't give the state that it reached")
-assert shell('"$PROGRAM" changes feed $STATE 2>/dev/full').returncode == 101
+begin_with_feed("changes can't give the state that it reached")
+assert shell('shardfeed changes feed $STATE 2>/dev/full').returncode == 101
 
 REFUSED = """echo '{"op":"put_variant","id":"z","variant":{"sku":"x"}}' > batch"""
 LOSE_INDEX = "cp -a feed new; rm feed/public/index.json"
@@ -64,11 +55,10 @@ RUNS = [
 
 def run_case(setup, arguments, redirection="", **streams):
     """Returns the exit code as a shell shows it, what was written, and what's published."""
-    begin_case(f"{arguments} {redirection} {streams}")
-    shell(setup, check=True)
-    captured = {"stdout": subprocess.PIPE, "stderr": subprocess.PIPE} | streams
-    outcome = shell(f'"$PROGRAM" {arguments} {redirection} || exit $?', **captured)
-    published = shell("cat feed/public/index.json", capture_output=True).stdout
+    begin_with_feed(f"{arguments} {redirection} {streams}")
+    succeed(setup)
+    outcome = shell(f'shardfeed {arguments} {redirection} || exit $?', **streams)
+    published = shell("cat feed/public/index.json").stdout
     return outcome.returncode, {"stdout": outcome.stdout, "stderr": outcome.stderr}, published
 
 
@@ -90,7 +80,7 @@ for setup, arguments, usual_code in RUNS:
             assert code == wanted, code
             assert now == published
 
-begin_case("a run can't say that it has waited 10 s for the lock")
+begin_with_feed("a run can't say that it has waited 10 s for the lock")
 lock = os.open("feed", os.O_RDONLY)
 fcntl.flock(lock, fcntl.LOCK_EX)
 with open("/dev/full", "w") as full:

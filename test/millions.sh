@@ -2,8 +2,7 @@
 set -eu
 # Loads two million products into the built program, changes one, repairs a shard, and then deletes
 # nearly all.
-
-expect_match() { case "$1" in $2) ;; *) echo "expected '$2', but got '$1'"; exit 1 ;; esac; }
+. "$(dirname "$0")/helpers.sh"
 
 "$PROGRAM" init feed --max-shard-size 1MB --grace 0s
 

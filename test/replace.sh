@@ -1,8 +1,8 @@
 #!/bin/sh
 set -eu
 # Replaces a live feed as README.md says to, and checks that partners can finish what they began.
+. "$(dirname "$0")/helpers.sh"
 
-expect_equal() { [ "$1" = "$2" ] || { echo "expected '$2', but got '$1'"; exit 1; }; }
 put() { echo '{"op":"put","product":{"id":"'"$1"'","variants":[]}}'; }
 
 # The steps are taken from README.md itself.

@@ -14,25 +14,17 @@ from contextlib import contextmanager, suppress
 from pathlib import Path
 from subprocess import DEVNULL
 
+from helpers import TOP, begin_case, shell, succeed
+
 README = (Path(__file__).resolve().parent.parent / "README.md").read_text()
 STEPS = re.search(r"^## Replacing a feed.*?^```sh\n(.*?)^```", README, re.S | re.M)[1]
 FINGERPRINT = "find feed/ -type f -exec sha256sum {} + | sort"
-TOP = Path.cwd()
 started = []
-
-(TOP / "commands").mkdir()
-(TOP / "commands/shardfeed").symlink_to(os.environ["PROGRAM"])
 
 # Any state that the steps pass through lasts long enough to be seen, as on a busy machine.
 for tool in ["cp", "ln", "mv", "rm"]:
     (TOP / "commands" / tool).write_text(f'#!/bin/sh\n{shutil.which(tool)} "$@" && sleep 0.2\n')
     (TOP / "commands" / tool).chmod(0o755)
-
-os.environ["PATH"] = f"{TOP}/commands:{os.environ['PATH']}"
-
-
-def shell(command, input=""):
-    return subprocess.run(["sh", "-ec", command], input=input, text=True, capture_output=True)
 
 
 def start(command):
@@ -41,17 +33,6 @@ def start(command):
     started.append(run)
     with suppress(subprocess.TimeoutExpired):
         run.wait(0.1)
-
-
-def succeed(command, input=""):
-    outcome = shell(command, input)
-    assert outcome.returncode == 0, outcome.stderr
-    return outcome.stdout
-
-
-def begin_case(title):
-    print(title, flush=True)
-    os.chdir(tempfile.mkdtemp(dir=TOP))
 
 
 def make_feed(folder, ids, options=""):

@@ -1,8 +1,8 @@
 #!/bin/sh
 set -eu
 # Tries the built program, $PROGRAM, with the real clocks, locks and permissions.
+. "$(dirname "$0")/helpers.sh"
 
-expect_equal() { [ "$1" = "$2" ] || { echo "expected '$2', but got '$1'"; exit 1; }; }
 put() { echo '{"op":"put","product":{"id":"mug","variants":[{"sku":"'"$1"'"}]}}'; }
 
 umask 022

@@ -2,8 +2,8 @@
 set -eu
 # Changes a thousand products all over a catalog of two million, and checks that a partner only has
 # to fetch those. Then it changes nearly all of them.
+. "$(dirname "$0")/helpers.sh"
 
-expect_equal() { [ "$1" = "$2" ] || { echo "expected '$2', but got '$1'"; exit 1; }; }
 state() { sed 's/.*"state":"\([0-9a-f]*\)".*/\1/' feed/public/index.json; }
 publish() { sed 's/.*/{"op":"put","product":&}/' | "$PROGRAM" apply feed -; }
 

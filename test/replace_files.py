@@ -64,6 +64,15 @@ def owners_files(feed, folder=Path()):
     return found
 
 
+begin_case("the owner's files come along, wherever they are")
+make_feed("feed", ["a", "c", "e"], "--max-shard-size 40")
+make_feed("new", ["a", "c", "e"], "--max-shard-size 100")
+places = [".htpasswd", "public/.htaccess", "public/shards/.htaccess", "public/shards/sample.jsonl"]
+for place in places:
+    Path("feed", place).write_text(place)
+replace_feed()
+assert all(Path("feed", place).read_text() == place for place in places)
+
 for seed in range(30):
     begin_case(f"the owner's files are in place as the new feed goes live, with seed {seed}")
     rng, feed = random.Random(seed), Path("feed")

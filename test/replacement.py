@@ -1,5 +1,6 @@
 """What the tests of README.md's script for replacing a feed share. Each has its own subject:
 
+replace_shards.py  The old feed's shards and promises come along, even if either feed is damaged.
 replace_files.py   The owner's files come along.
 replace_live.py    One whole catalog is served throughout, whatever runs and wherever the feeds are.
 """
@@ -53,11 +54,14 @@ def live_ids():
     return [json.loads(line)["id"] for line in succeed("shardfeed cat feed").splitlines()]
 
 
+def fetch_shards(index):
+    names = [shard["name"] for shard in json.loads(index)["shards"]]
+    return [Path("feed/public/shards", name).read_bytes() for name in names]
+
+
 def read_as_partner(index):
     """Fetches every shard of an index, and returns the ids."""
-    shards = json.loads(index)["shards"]
-    contents = "".join(Path("feed/public/shards", shard["name"]).read_text() for shard in shards)
-    return [json.loads(line)["id"] for line in contents.splitlines()]
+    return [json.loads(line)["id"] for line in b"".join(fetch_shards(index)).splitlines()]
 
 
 def partner(*catalogs):

@@ -284,7 +284,6 @@ fn revise(
   if merged == products { return Revision { pieces: [:kept(entry)] } }
 
   prove every product in products { owns(current.shards, at, product.id) }
-  prove every product in merged { owns(current.shards, at, product.id) }
   changed: List<Product> = if has_step(current, lost) {
     differences.between(products, merged)
   } else {

@@ -63,9 +63,10 @@ whole catalog. So don't have a job run it before each batch.
 `recover` removes the shards whose grace period is over, and whatever a crashed run left. `apply`
 does that too, so you only need `recover` to get space back between batches.
 
-A grace period only counts the time between runs that both the date and the machine's uptime show.
-So it hardly runs on a machine that only exports just after each boot, and retired shards pile up.
-On such a machine, also run `recover` later, such as just before it shuts down.
+A grace period only counts the time between runs that both the date and the machine's uptime show,
+so it stops while the machine is off. It hardly runs at all on a machine that only exports just
+after each boot, and retired shards then pile up. On such a machine, also run `recover` later, such
+as just before it shuts down.
 
 ### Exit codes
 | Exit code | Meaning |
@@ -166,8 +167,8 @@ grace_seconds 600, keep_changes 5
 - A longer period doesn't extend that of the files that only earlier indexes listed.
 
 Those promises are kept in `feed/retired.json`, so don't delete it. `set` takes the lock, and
-checks and recovers as `apply` does, but it leaves the index alone if nothing differs. If it's killed
-or exits with 3, both settings have changed or neither has, and it's safe to repeat.
+checks and recovers as `apply` does, but it leaves the index alone if nothing differs. If it's
+killed or exits with 3, both settings have changed or neither has, and it's safe to repeat.
 
 ## Size and speed
 A run holds its batch, the index and a few shards in memory. With three million products (an 855 MB
